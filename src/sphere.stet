@@ -1,4 +1,38 @@
 // Places on the globe. Every angle in this program is in degrees, unless its name says otherwise.
+import vectors { Vec3, vec3 }
+import extra/space
 
 // A longitude may pass 180, so that a line can carry on across the antimeridian.
 pub data Point { longitude: F64, latitude: F64 }
+
+pub table Pole | latitude: F64 {
+  north        | 90.0
+  south        | -90.0
+}
+
+// Returns the same meridian, from -180 to 180.
+pub fn wrap_longitude(longitude: F64) -> F64 { 180.0 - (180.0 - longitude).floor_mod(360.0) }
+
+// Returns the unit vector whose z is toward the north pole, and whose x is toward longitude 0.
+pub fn Point.to_vector(self) -> Vec3<F64> {
+  around = space.direction_from_degrees(@longitude)
+  up = space.direction_from_degrees(@latitude)
+  vec3(up.x * around.x, up.x * around.y, up.y)
+}
+
+// The vector may have any length.
+pub fn Point.from_vector(vector: Vec3<F64>) -> Point {
+  Point {
+    longitude: space.angle_of(vector.xy()).to_degrees(),
+    latitude: vector.z.atan2(vector.xy().length()).to_degrees(),
+  }
+}
+
+// Returns the point that's this fraction of the way along an edge. As in GeoJSON, an edge is
+// straight in longitude and latitude, so the top of a box follows its parallel.
+pub fn Point.toward(self, end: Point, fraction: F64) -> Point {
+  Point {
+    longitude: @longitude + (end.longitude - @longitude) * fraction,
+    latitude: @latitude + (end.latitude - @latitude) * fraction,
+  }
+}

@@ -1,0 +1,125 @@
+// One closed line on the globe, and the area and centroid of what it encloses.
+import arrays
+import math { tau }
+import vectors { Vec3, vec3 }
+import extra/space
+import ./sphere { Point, Pole }
+
+// A long edge is measured in pieces of at most this many degrees.
+const longest_piece = 0.5
+
+// An area on the unit sphere, and the integral of the position over that area, which points at its
+// centroid.
+pub data Mass { area: F64 = 0.0, moment: Vec3<F64> = vec3(0.0, 0.0, 0.0) }
+
+pub fn Mass.plus(self, other: Mass) -> Mass {
+  Mass { area: @area + other.area, moment: @moment + other.moment }
+}
+
+pub fn Mass.times(self, factor: F64) -> Mass {
+  Mass { area: @area * factor, moment: @moment * factor }
+}
+
+pub type Ring {
+  // The longitudes run on across the antimeridian. The path ends at the place where it began, which
+  // is a whole turn away if it goes around a pole.
+  pub readonly path: List<Point>,
+  pub readonly pole: Pole?,  // the pole that it goes around
+  pub readonly mass: Mass,
+}
+
+// The points may run in either direction, and needn't repeat the first at the end. A ring that goes
+// around the globe encloses the smaller of its two sides.
+pub fn Ring.new(points: [Point]) -> Ring {
+  require not points.is_empty()
+
+  path = unroll(points)
+  if turns(path) == 0.0 { return enclose(path, none) }
+  northern = enclose(path, :north)
+  if northern.mass.area <= tau { northern } else { enclose(path, :south) }
+}
+
+fn enclose(path: [Point], pole: Pole?) -> Ring {
+  // Any parallel will do for a ring without a pole, and a close one loses the fewest digits.
+  mass = mass_from_parallel(path, pole?.latitude else path[0].latitude)
+  Ring { path, pole, mass: mass.times(F64(1).copysign(mass.area)) }
+}
+
+// Returns how many times the path goes around the globe to the east.
+fn turns(path: [Point]) -> F64 {
+  ((path[path.size - 1].longitude - path[0].longitude) / 360.0).round()
+}
+
+// Closes the ring, and moves each point by whole turns so that each edge goes the short way around.
+fn unroll(points: [Point]) -> List<Point> {
+  var corners = copy points
+  corners.dedup()
+  if corners.size > 1 and corners[0] == corners[corners.size - 1] { _ = corners.pop() }
+
+  var path: List<Point> = [corners[0]], shift = 0.0
+  for index in 0..corners.size {
+    [before, start, end, after] =
+      arrays.map([-1, 0, 1, 2], offset => corners[(index + offset).floor_mod(corners.size)])
+
+    step = end.longitude - start.longitude
+    if step.abs() > 180.0 and not is_full_turn(before, start, end, after) {
+      shift -= 360.0 * (step / 360.0).round()
+    }
+
+    path.push(Point { ..end, longitude: end.longitude + shift })
+  }
+
+  path
+}
+
+// An edge from -180 to 180 usually goes nowhere. But if the ring comes up the antimeridian to it
+// and goes back down afterward, or the reverse, it's the long side of a box around the whole globe.
+fn is_full_turn(before: Point, start: Point, end: Point, after: Point) -> Bool {
+  (end.longitude - start.longitude).abs() == 360.0
+    and before.longitude == start.longitude
+    and after.longitude == end.longitude
+    and (start.latitude - before.latitude) * (after.latitude - end.latitude) < 0.0
+}
+
+// Visits the two ends of each short piece of the path.
+fn for_each_piece(path: [Point], visit: fn(Point, Point)) {
+  for index in 1..path.size {
+    (start, end) = (path[index - 1], path[index])
+    degrees = max((end.longitude - start.longitude).abs(), (end.latitude - start.latitude).abs())
+    count = (degrees / longest_piece).ceil().to_int() else panic("coordinates are finite")
+    for piece in 0..count {
+      visit(
+        start.toward(end, F64(piece) / F64(count)),
+        start.toward(end, F64(piece + 1) / F64(count)),
+      )
+    }
+  }
+}
+
+// Adds up the strips of meridian between a parallel and the path, which count as negative where the
+// path runs west. What lies outside the ring cancels (Green's theorem).
+fn mass_from_parallel(path: [Point], base_latitude: F64) -> Mass {
+  gauss_offset = 0.5 / F64(3).sqrt()  // for two-point Gaussian quadrature
+  var total = Mass {}
+  for_each_piece(path, (start, end) => {
+    weight = (end.longitude - start.longitude).to_radians() / 2.0
+    for fraction in [0.5 - gauss_offset, 0.5 + gauss_offset] {
+      total = total.plus(meridian_mass(base_latitude, start.toward(end, fraction)).times(weight))
+    }
+  })
+
+  total
+}
+
+// Returns the mass of a meridian from a latitude up to a point, for each radian of its width. The
+// differences of sines are written as products, which keep their digits in a tiny polygon.
+fn meridian_mass(base_latitude: F64, top: Point) -> Mass {
+  height_radians = (top.latitude - base_latitude).to_radians()
+  middle_radians = (top.latitude + base_latitude).to_radians() / 2.0
+  outward = (height_radians + (2.0 * middle_radians).cos() * height_radians.sin()) / 2.0
+  northward = (2.0 * middle_radians).sin() * height_radians.sin() / 2.0
+  Mass {
+    area: 2.0 * middle_radians.cos() * (height_radians / 2.0).sin(),
+    moment: Vec3.of(space.direction_from_degrees(top.longitude) * outward, northward),
+  }
+}

@@ -1,0 +1,60 @@
+import ./shapes { AnyLongitude, at, box, circle, distance, parallel }
+
+fn Ring.centroid(self) -> Point { Point.from_vector(@mass.moment) }
+
+fn cap_area(radius: F64) -> F64 { tau * (1.0 - radius.to_radians().cos()) }
+
+test "an eighth of the globe has its known area and centroid, in either direction" {
+  corners = box(0.0, 0.0, 90.0, 90.0)
+  ring = Ring(if each(false, true) { corners.reversed() } else { corners })
+  expect ring.mass.area.is_near(tau / 4.0, 1e-9)
+  expect distance(ring.centroid(), at(45.0, 35.264389683)) < 1e-7
+}
+
+type AnyLatitude = Int where -90 <= it <= 90
+type Radius = Int where 1 <= it <= 80
+
+test "a circle's centroid is its center, wherever it is" (
+  longitude: AnyLongitude,
+  latitude: AnyLatitude,
+  radius: Radius,
+) {
+  center = at(F64(longitude), F64(latitude))
+  ring = Ring(circle(center, F64(radius)))
+  expect distance(ring.centroid(), center) < 0.02
+  expect (ring.mass.area / cap_area(F64(radius))).is_near(1.0, 0.001)
+}
+
+test "a box across the antimeridian is one small box" {
+  ring = Ring(box(170.0, 60.0, 194.0, 70.0))
+  expect ring.path.map(point => point.longitude) == [170.0, 194.0, 194.0, 170.0, 170.0]
+  expect ring.pole is none
+  expect ring.centroid().longitude.is_near(-178.0, 1e-9)
+}
+
+test "a polar cap is the same however it's written" {
+  rim: List<Point> = [at(-180.0, -70.0), at(-60.0, -70.0), at(60.0, -70.0), at(180.0, -70.0)]
+  ring = Ring(
+    each(
+      parallel(-70.0),
+      parallel(-70.0).reversed(),
+      rim,
+      rim + [at(180.0, -90.0), at(-180.0, -90.0)],
+      box(-180.0, -90.0, 180.0, -70.0),
+    )
+  )
+
+  expect ring.mass.area.is_near(cap_area(20.0), 1e-9)
+  expect ring.centroid().latitude.is_near(-90.0, 1e-7)
+}
+
+test "a ring that stops at both 180 and -180 as it crosses doesn't go around the globe" {
+  western: List<Point> = [at(180.0, 5.0), at(170.0, 5.0), at(170.0, -5.0), at(180.0, -5.0)]
+  ring = Ring(western + box(-180.0, -5.0, -170.0, 5.0)[..4])
+  expect ring.mass.area.is_near(Ring(box(0.0, -5.0, 20.0, 5.0)).mass.area, 1e-12)
+}
+
+test "a plot that's a meter wide keeps its centroid" {
+  ring = Ring([at(151.2, -33.8), at(151.20003, -33.8), at(151.2, -33.80003)])
+  expect distance(ring.centroid(), at(151.20001, -33.80001)) < 1e-9
+}

@@ -1,0 +1,46 @@
+// Shapes that the tests share. They use textbook trigonometry, and none of the program's.
+import ./sphere { Point }
+
+pub type AnyLongitude = Int where -180 <= it <= 180
+
+pub fn at(longitude: F64, latitude: F64) -> Point { Point { longitude, latitude } }
+
+// Returns a longitude as a file would have it, from -180 to 180.
+pub fn as_written(longitude: F64) -> F64 {
+  if longitude.abs() <= 180.0 { longitude } else { longitude - F64(360).copysign(longitude) }
+}
+
+pub fn box(west: F64, south: F64, east: F64, north: F64) -> List<Point> {
+  (left, right) = (as_written(west), as_written(east))
+  [at(left, south), at(right, south), at(right, north), at(left, north), at(left, south)]
+}
+
+// A ring around the globe.
+pub fn parallel(latitude: F64) -> List<Point> {
+  List.filled_by(4, quarter => at(F64(quarter) * 90.0 - 135.0, latitude))
+}
+
+// Returns where you end up by traveling a distance from a point, on a bearing clockwise from north.
+pub fn travel(start: Point, bearing: F64, distance: F64) -> Point {
+  (latitude, heading) = (start.latitude.to_radians(), bearing.to_radians())
+  arc = distance.to_radians()
+  outward = latitude.cos() * arc.cos() - latitude.sin() * arc.sin() * heading.cos()
+  up = latitude.sin() * arc.cos() + latitude.cos() * arc.sin() * heading.cos()
+  eastward = arc.sin() * heading.sin()
+  at(
+    as_written(start.longitude + eastward.atan2(outward).to_degrees()),
+    up.atan2(outward.hypot(eastward)).to_degrees(),
+  )
+}
+
+pub fn circle(center: Point, radius: F64) -> List<Point> {
+  List.filled_by(360, bearing => travel(center, F64(bearing) + 0.5, radius))
+}
+
+// The haversine formula.
+pub fn distance(a: Point, b: Point) -> F64 {
+  north = ((b.latitude - a.latitude).to_radians() / 2.0).sin().powi(2)
+  east = ((b.longitude - a.longitude).to_radians() / 2.0).sin().powi(2)
+  haversine = north + a.latitude.to_radians().cos() * b.latitude.to_radians().cos() * east
+  2.0 * min(haversine, 1.0).sqrt().asin().to_degrees()
+}
