@@ -1,10 +1,8 @@
 // Reads the polygons of a GeoJSON document, and names each one. Anything that isn't a polygon is
 // refused, so that no part of the region goes missing unnoticed.
 import json
-import ./outline { Outline, Refusal }
+import ./outline { Outline, Refusal, whole_input }
 import ./sphere { Point }
-
-const whole_input = "the input"
 
 // Fails with a Refusal.
 pub fn read(source: [u8]) -> List<Outline> {

@@ -39,6 +39,20 @@ pub fn Ring.new(points: [Point]) -> Ring {
   if northern.mass.area <= tau { northern } else { enclose(path, :south) }
 }
 
+// Returns the side of the same line that has this pole in it.
+pub fn Ring.around(self, pole: Pole) -> Ring {
+  require @pole is not none
+
+  enclose(@path, pole)
+}
+
+// Returns the length on the unit sphere.
+pub fn Ring.perimeter(self) -> F64 {
+  var total = 0.0
+  for_each_piece(@path, (start, end) => total += (end.to_vector() - start.to_vector()).length())
+  total
+}
+
 fn enclose(path: [Point], pole: Pole?) -> Ring {
   // Any parallel will do for a ring without a pole, and a close one loses the fewest digits.
   mass = mass_from_parallel(path, pole?.latitude else path[0].latitude)

@@ -1,4 +1,6 @@
 // Shapes that the tests share. They use textbook trigonometry, and none of the program's.
+import ./outline { Outline }
+import ./region { Region }
 import ./sphere { Point }
 
 pub type AnyLongitude = Int where -180 <= it <= 180
@@ -43,4 +45,13 @@ pub fn distance(a: Point, b: Point) -> F64 {
   east = ((b.longitude - a.longitude).to_radians() / 2.0).sin().powi(2)
   haversine = north + a.latitude.to_radians().cos() * b.latitude.to_radians().cos() * east
   2.0 * min(haversine, 1.0).sqrt().asin().to_degrees()
+}
+
+// Each ring is a polygon of its own.
+pub fn region_of(rings: [List<Point>]) -> Region {
+  Region(rings.map(outer => Outline { name: "a shape", outer }))
+}
+
+pub fn with_hole(outer: [Point], hole: [Point]) -> Region {
+  Region([Outline { name: "a shape", outer, holes: [hole] }])
 }

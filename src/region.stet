@@ -1,0 +1,45 @@
+// All of the analyst's polygons, taken together.
+import ./outline { Outline, Refusal, is_degenerate, whole_input }
+import ./polygon { Polygon }
+import ./ring { Mass }
+import ./sphere { Point }
+
+// A part of the moment that's less than this share of the area is a rounding error.
+const least_imbalance = 1e-9
+
+pub type Region { pub readonly polygons: List<Polygon> }
+
+// Fails with the Refusal of the first polygon that's unfit.
+pub fn Region.new(outlines: [Outline]) -> Region {
+  // A polygon with too few points is never let through, and a sound one is never blamed for it.
+  claim if any outline in outlines { is_degenerate(outline) } { fails }
+  claim if fails Refusal { name, problem: :too_few_points } {
+    any outline in outlines { outline.name == name and is_degenerate(outline) }
+  }
+
+  // No polygon is dropped.
+  claim if succeeds {
+    result.polygons.size == outlines.size
+      and every at in 0..outlines.size { result.polygons[at].name == outlines[at].name }
+  }
+
+  if outlines.is_empty() { fail Refusal { name: whole_input, problem: :no_polygons } }
+  var polygons = List<Polygon>()
+  for outline in outlines { polygons.push(Polygon(outline)) }
+  Region { polygons }
+}
+
+// Returns none if the region is balanced about the globe's center, as the tropics are.
+pub fn Region.centroid(self) -> Point? {
+  var mass = Mass {}
+  for polygon in @polygons { mass = mass.plus(polygon.mass()) }
+
+  noise = least_imbalance * mass.area
+  if mass.moment.length() <= noise { return none }
+  if mass.moment.xy().length() <= noise {
+    // It's at a pole, where rounding errors would otherwise choose the longitude.
+    return Point { longitude: 0.0, latitude: F64(90).copysign(mass.moment.z) }
+  }
+
+  Point.from_vector(mass.moment)
+}
