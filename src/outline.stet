@@ -15,6 +15,7 @@ pub type Problem =
   | no_polygons
   | too_few_points
   | no_area
+  | tangled
 
 pub data Refusal { name: Text, problem: Problem }
 
@@ -28,6 +29,7 @@ pub fn Refusal.message(self) -> Text {
     :no_polygons => "{@name} has no polygons"
     :too_few_points => "{@name} has a ring with fewer than three distinct points"
     :no_area => "{@name} encloses no area"
+    :tangled => "{@name} crosses itself, or has a hole that isn't inside it"
   }
 }
 

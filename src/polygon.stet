@@ -1,11 +1,16 @@
 // A polygon that's fit to measure: a ring, less its holes.
 import ./outline { Outline, Refusal, is_degenerate }
-import ./ring { Mass, Ring }
+import ./ring { Crossing, Mass, Ring }
 import ./sphere { Pole }
 
 // A polygon that's thinner than this on average, in radians, is a line with rounding errors. It's
 // about a tenth of a millimeter.
 const least_width = 1e-11
+
+// Real coastlines often have tiny loops, which do no harm. So a polygon only counts as tangled if
+// more than this share of it is, along these many meridians.
+const most_tangled_share = 0.01
+const sampled_meridians = 32
 
 pub type Polygon {
   pub readonly name: Text,
@@ -29,6 +34,7 @@ pub fn Polygon.new(outline: Outline) -> Polygon {
   }
 
   orient_belt(edit polygon.outer, edit polygon.holes)
+  if polygon.is_tangled() { fail Refusal { name: outline.name, problem: :tangled } }
   if polygon.mass().area <= least_width * polygon.outer.perimeter() {
     fail Refusal { name: outline.name, problem: :no_area }
   }
@@ -51,4 +57,46 @@ pub fn Polygon.mass(self) -> Mass {
   var total = @outer.mass
   for hole in @holes { total = total.plus(hole.mass.times(-1.0)) }
   total
+}
+
+// A stretch of a meridian between two crossings. In a sound polygon, the depth is 1 inside and 0
+// outside.
+data Section { south: F64, north: F64, depth: F64 }
+
+fn Polygon.sections(self, longitude: F64) -> List<Section> {
+  var crossings = @outer.crossings(longitude)
+  for hole in @holes {
+    for crossing in hole.crossings(longitude) {
+      crossings.push(Crossing { ..crossing, step: -crossing.step })
+    }
+  }
+
+  crossings.sort_by(crossing => crossing.latitude)
+  var sections = List<Section>(), depth = 0.0
+  for index in 1..crossings.size {
+    (south, north) = (crossings[index - 1], crossings[index])
+    depth += south.step
+    if south.latitude < north.latitude {
+      sections.push(Section { south: south.latitude, north: north.latitude, depth })
+    }
+  }
+
+  sections
+}
+
+// A twisted ring or a stray hole has parts whose area counts as negative or double, which can put
+// the centroid anywhere.
+fn Polygon.is_tangled(self) -> Bool {
+  span = @outer.longitudes()
+  if @holes.any(hole => not span.has(hole.longitudes().at(0.5))) { return true }
+
+  var sound = 0.0, tangled = 0.0
+  for sample in 0..sampled_meridians {
+    for section in @sections(span.at((F64(sample) + 0.5) / F64(sampled_meridians))) {
+      length = section.north - section.south
+      if section.depth == 1.0 { sound += length } else if section.depth != 0.0 { tangled += length }
+    }
+  }
+
+  tangled > most_tangled_share * sound + least_width.to_degrees()
 }

@@ -3,6 +3,7 @@ import arrays
 import math { tau }
 import vectors { Vec3, vec3 }
 import extra/space
+import ./longitudes { Span }
 import ./sphere { Point, Pole }
 
 // A long edge is measured in pieces of at most this many degrees.
@@ -26,7 +27,11 @@ pub type Ring {
   pub readonly path: List<Point>,
   pub readonly pole: Pole?,  // the pole that it goes around
   pub readonly mass: Mass,
+  direction: F64,  // 1 if it runs clockwise on a map, and otherwise -1
 }
+
+// A place where a meridian meets a ring. Going north, the step is 1 into the ring and -1 out of it.
+pub data Crossing { latitude: F64, step: F64 }
 
 // The points may run in either direction, and needn't repeat the first at the end. A ring that goes
 // around the globe encloses the smaller of its two sides.
@@ -53,10 +58,42 @@ pub fn Ring.perimeter(self) -> F64 {
   total
 }
 
+pub fn Ring.longitudes(self) -> Span {
+  var span = Span { west: @path[0].longitude, east: @path[0].longitude }
+  for point in @path {
+    span = Span { west: min(span.west, point.longitude), east: max(span.east, point.longitude) }
+  }
+
+  span
+}
+
+// Returns the crossings of a meridian, in no particular order.
+pub fn Ring.crossings(self, longitude: F64) -> List<Crossing> {
+  var found = List<Crossing>()
+  for index in 1..@path.size {
+    (start, end) = (@path[index - 1], @path[index])
+    start_lap = ((start.longitude - longitude) / 360.0).floor()
+    end_lap = ((end.longitude - longitude) / 360.0).floor()
+    if start_lap == end_lap { continue }
+
+    crossed = longitude + 360.0 * max(start_lap, end_lap)
+    fraction = (crossed - start.longitude) / (end.longitude - start.longitude)
+    latitude = start.toward(end, fraction).latitude
+    found.push(Crossing { latitude, step: @direction * (start_lap - end_lap) })
+  }
+
+  if @pole is some(pole) {
+    found.push(Crossing { latitude: pole.latitude, step: @direction * turns(@path) })
+  }
+
+  found
+}
+
 fn enclose(path: [Point], pole: Pole?) -> Ring {
   // Any parallel will do for a ring without a pole, and a close one loses the fewest digits.
   mass = mass_from_parallel(path, pole?.latitude else path[0].latitude)
-  Ring { path, pole, mass: mass.times(F64(1).copysign(mass.area)) }
+  direction = F64(1).copysign(mass.area)
+  Ring { path, pole, mass: mass.times(direction), direction }
 }
 
 // Returns how many times the path goes around the globe to the east.
