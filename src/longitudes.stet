@@ -1,7 +1,13 @@
 // Stretches of longitude, which may cross the antimeridian.
+import ./sphere { wrap_longitude }
+
+// A narrower gap than this is a rounding error between two spans that meet.
+const least_gap = 1e-9
 
 // `east` is never less than `west`, so it may pass 180.
 pub data Span { west: F64, east: F64 }
+
+pub const whole_globe = Span { west: -180.0, east: 180.0 }
 
 pub fn Span.width(self) -> F64 { @east - @west }
 
@@ -9,3 +15,27 @@ pub fn Span.width(self) -> F64 { @east - @west }
 pub fn Span.at(self, fraction: F64) -> F64 { @west + @width() * fraction }
 
 pub fn Span.has(self, longitude: F64) -> Bool { (longitude - @west).floor_mod(360.0) <= @width() }
+
+// Returns the narrowest span that has all of these in it, by leaving out their widest gap.
+pub fn cover(spans: [Span]) -> Span {
+  require not spans.is_empty()
+
+  var eastward = spans.map(span => {
+    west = wrap_longitude(span.west)
+    Span { west, east: west + span.width() }
+  })
+
+  eastward.sort_by(span => span.west)
+  farthest = eastward.max_by(span => span.east) else panic("there's a span")
+  var covered_to = farthest.east - 360.0, widest_gap = least_gap, narrowest = whole_globe
+  for span in eastward {
+    if span.west - covered_to > widest_gap {
+      widest_gap = span.west - covered_to
+      narrowest = Span { west: span.west, east: covered_to + 360.0 }
+    }
+
+    covered_to = max(covered_to, span.east)
+  }
+
+  narrowest
+}

@@ -59,6 +59,11 @@ pub fn Polygon.mass(self) -> Mass {
   total
 }
 
+// Returns the pole that the polygon surrounds, unless a hole takes it out.
+pub fn Polygon.pole(self) -> Pole? {
+  if @holes.any(hole => hole.pole is not none) { none } else { @outer.pole }
+}
+
 // A stretch of a meridian between two crossings. In a sound polygon, the depth is 1 inside and 0
 // outside.
 data Section { south: F64, north: F64, depth: F64 }
