@@ -1,7 +1,7 @@
 // A polygon that's fit to measure: a ring, less its holes.
 import ./outline { Outline, Refusal, is_degenerate }
 import ./ring { Crossing, Mass, Ring }
-import ./sphere { Pole }
+import ./sphere { Point, Pole }
 
 // A polygon that's thinner than this on average, in radians, is a line with rounding errors. It's
 // about a tenth of a millimeter.
@@ -87,6 +87,11 @@ fn Polygon.sections(self, longitude: F64) -> List<Section> {
   }
 
   sections
+}
+
+pub fn Polygon.contains(self, point: Point) -> Bool {
+  sections = @sections(point.longitude)
+  sections.any(section => section.depth > 0.0 and section.south <= point.latitude <= section.north)
 }
 
 // A twisted ring or a stray hole has parts whose area counts as negative or double, which can put

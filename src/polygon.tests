@@ -1,5 +1,4 @@
 import ./shapes { AnyLongitude, at, box, parallel, region_of, with_hole }
-import ./sphere { Point }
 
 test "a box whose corners are out of order is refused" (longitude: AnyLongitude) {
   [a, b, c, d, _] = box(F64(longitude), 40.0, F64(longitude) + 10.0, 50.0) else panic("five points")

@@ -51,6 +51,11 @@ pub fn Ring.around(self, pole: Pole) -> Ring {
   enclose(@path, pole)
 }
 
+// Visits points along the ring, including its corners, that are at most a short piece apart.
+pub fn Ring.for_each_point(self, visit: fn(Point)) {
+  for_each_piece(@path, (start, _) => visit(start))
+}
+
 // Returns the length on the unit sphere.
 pub fn Ring.perimeter(self) -> F64 {
   var total = 0.0

@@ -36,3 +36,14 @@ pub fn Point.toward(self, end: Point, fraction: F64) -> Point {
     latitude: @latitude + (end.latitude - @latitude) * fraction,
   }
 }
+
+// Returns the rotation that takes a point to the north pole. What lay north of the point then lies
+// toward -x, and what lay east of it lies toward y.
+pub fn rotation_to_pole(point: Point) -> space.Quat<F64> {
+  tilt = (90.0 - point.latitude).to_radians()
+  space.Quat.from_euler(:zyx, point.longitude.to_radians(), tilt, 0.0).inverse()
+}
+
+pub fn Point.antipode(self) -> Point {
+  Point { longitude: wrap_longitude(@longitude + 180.0), latitude: -@latitude }
+}

@@ -1,0 +1,61 @@
+import ./shapes { AnyLongitude, at, box, circle, distance, parallel, region_of, travel, with_hole }
+
+fn Reach.is_near(self, other: Reach, tolerance: F64) -> Bool {
+  @farthest.is_near(other.farthest, tolerance)
+    and @north.is_near(other.north, tolerance)
+    and @east.is_near(other.east, tolerance)
+    and @south.is_near(other.south, tolerance)
+    and @west.is_near(other.west, tolerance)
+}
+
+type AnyLatitude = Int where -90 <= it <= 90
+
+test "a circle reaches its radius in every direction, wherever it is" (
+  longitude: AnyLongitude,
+  latitude: AnyLatitude,
+) {
+  extent = measure(region_of([circle(at(F64(longitude), F64(latitude)), 12.0)]))
+  expect extent.reach.is_near(Reach.uniform(12.0), 0.02)
+}
+
+test "each direction is measured by itself" {
+  center = at(each(0.0, 100.0, 179.0), each(-50.0, 0.0, 30.0))
+  kite = [(0.0, 1.0), (90.0, 2.0), (180.0, 3.0), (270.0, 4.0)]
+  region = region_of([kite.map(((bearing, length)) => travel(center, bearing, length))])
+  expected = Reach { farthest: 4.0, north: 1.0, east: 2.0, south: 3.0, west: 4.0 }
+  expect reach_from(center, region).is_near(expected, 1e-9)
+}
+
+test "the farthest point may be in the middle of an edge" {
+  reach = reach_from(at(0.0, 0.0), region_of([box(100.0, -60.0, 120.0, 60.0)]))
+  expect reach.farthest.is_near(120.0, 1e-9)
+}
+
+test "a region is measured the same at any longitude" (shift: AnyLongitude) {
+  east = F64(shift)
+  home = measure(region_of([box(-20.0, 50.0, 5.0, 70.0), box(10.0, 45.0, 15.0, 55.0)]))
+  moved = measure(region_of([
+    box(east - 20.0, 50.0, east + 5.0, 70.0),
+    box(east + 10.0, 45.0, east + 15.0, 55.0),
+  ]))
+
+  expect moved.reach.is_near(home.reach, 1e-9)
+  expect distance(moved.center, at(home.center.longitude + east, home.center.latitude)) < 1e-9
+}
+
+test "a belt reaches to its far edge, whether that's its ring or its hole" {
+  (outer, hole) = each((40.0, 60.0), (60.0, 40.0))
+  extent = measure(with_hole(parallel(outer), parallel(hole)))
+  expect extent.center == at(0.0, 90.0)
+  expect extent.reach.is_near(Reach.uniform(50.0), 1e-9)
+}
+
+test "a region that holds its centroid's antipode reaches all the way around" {
+  extent = measure(region_of([box(-1.0, -1.0, 1.0, 1.0), box(170.0, -10.0, 190.0, 10.0)]))
+  expect extent.reach == Reach.uniform(180.0)
+}
+
+test "a region with no centroid is measured from the middle of its bounds" {
+  extent = measure(region_of([box(-180.0, -23.0, 180.0, 23.0)]))
+  expect not extent.has_centroid and extent.center == at(0.0, 0.0)
+}
