@@ -1,0 +1,87 @@
+import ./extent { measure }
+import ./ranking { Family, Ranking }
+import ./region { Region }
+import ./shapes { AnyLongitude, at, box, circle, parallel, region_of, with_hole }
+import ./sphere { Point }
+
+fn pick(region: Region) -> Family { Ranking(score(measure(region))).best() }
+
+// Returns a box whose width on the ground is `stretch` times its height.
+fn strip(longitude: Int, latitude: Int, height: F64, stretch: F64) -> Region {
+  (x, y) = (F64(longitude), F64(latitude))
+  half_width = height * stretch / y.to_radians().cos() / 2.0
+  region_of([box(x - half_width, y - height / 2.0, x + half_width, y + height / 2.0)])
+}
+
+type AnyLatitude = Int where -90 <= it <= 90
+type MiddleLatitude = Int where 16 <= it <= 65
+type LowLatitude = Int where -14 <= it <= 14
+type Stretch = Int where 2 <= it <= 7
+
+test "a round region is azimuthal anywhere" (longitude: AnyLongitude, latitude: AnyLatitude) {
+  radius = each(0.001, 3.5, 40.5)
+  expect pick(region_of([circle(at(F64(longitude), F64(latitude)), radius)])) == :azimuthal
+}
+
+test "a square is compact" {
+  expect pick(strip(180, each(-60, 0, 45), each(0.01, 10.0), 1.0)) == :azimuthal
+}
+
+test "a region that's stretched east to west at middle latitudes is conic" (
+  longitude: AnyLongitude,
+  latitude: MiddleLatitude,
+  stretch: Stretch,
+) {
+  expect pick(strip(longitude, latitude * each(1, -1), each(0.01, 10.0), F64(stretch))) == :conic
+}
+
+test "a region along the equator is cylindrical" (
+  longitude: AnyLongitude,
+  latitude: LowLatitude,
+  stretch: Stretch,
+) {
+  region = strip(longitude, latitude, each(0.01, 20.0), F64(stretch))
+  expect pick(region) == :cylindrical and best_aspect(measure(region)) == :normal
+}
+
+test "a region that's stretched north to south gets a transverse cylinder" (
+  longitude: AnyLongitude,
+  stretch: Stretch,
+) {
+  region = strip(longitude, each(-40, 0, 55), 30.0, 1.0 / F64(stretch))
+  expect pick(region) == :cylindrical and best_aspect(measure(region)) == :transverse
+}
+
+test "middle latitudes begin at 15 degrees" {
+  expect pick(region_of([box(0.0, 10.0, 60.0, 20.0)])) == :conic
+  expect pick(region_of([box(0.0, 9.999, 60.0, 20.0)])) == :cylindrical
+}
+
+test "a region at a pole or all around one is azimuthal, however it's stretched" {
+  across: List<Point> = [
+    at(-5.0, 50.0),
+    at(5.0, 50.0),
+    at(90.0, 88.0),
+    at(180.0, 50.0),
+    at(-90.0, 88.0),
+  ]
+  region = each(
+    region_of([across]),
+    region_of([box(10.0, -90.0, 12.0, -5.0)]),
+    with_hole(parallel(-60.0), parallel(-65.0)),
+  )
+
+  expect score(measure(region)) == Scores { azimuthal: 100, conic: 0, cylindrical: 0 }
+}
+
+test "the tropics and the whole world are cylindrical" {
+  (south, north) = each((-23.0, 23.0), (0.0, 10.0), (-90.0, 90.0), (-90.0, 84.0))
+  region = region_of([box(-180.0, south, 180.0, north)])
+  expect pick(region) == :cylindrical and best_aspect(measure(region)) == :normal
+}
+
+test "the scores of a small box can be worked out by hand" {
+  // It strays 0.1 from its parallel and 0.2 from its meridian, and reaches 0.2236.
+  expect score(measure(strip(0, 20, 0.2, 2.0)))
+    == Scores { azimuthal: 71, conic: 100, cylindrical: 75 }
+}
