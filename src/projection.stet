@@ -1,0 +1,113 @@
+// The recommended projection, and its parameters for PROJ. Each one is equal-area.
+import ./bounds { Bounds }
+import ./extent { Extent }
+import ./ranking { Family, Ranking, Scores }
+import ./scoring
+import ./sphere { Point }
+
+// A number as it's printed. Four places of a degree are about 11 meters.
+pub type Rounded = Decimal(4)
+
+pub fn rounded(number: F64) -> Rounded {
+  Rounded.from_float(number, :half_even) else panic("angles and scales are small numbers")
+}
+
+pub type Parallels { pub readonly south: Rounded, pub readonly north: Rounded }
+  claim @south <= @north
+
+// The usual rule puts each parallel a sixth of the way in from its edge of the region.
+fn Parallels.between(edge: Rounded, other_edge: Rounded) -> Parallels {
+  // Neither parallel is outside the region's latitudes.
+  claim min(edge, other_edge) <= result.south and result.north <= max(edge, other_edge)
+
+  (south, north) = (min(edge, other_edge), max(edge, other_edge))
+  inset = (north - south).div(6, :down)
+  Parallels { south: south + inset, north: north - inset }
+}
+
+pub type Projection = lambert_azimuthal | albers(Parallels) | cylinder(scale: Rounded) | transverse
+
+pub fn Projection.family(self) -> Family {
+  match self {
+    :lambert_azimuthal => :azimuthal
+    :albers(_) => :conic
+    :cylinder(_) | :transverse => :cylindrical
+  }
+}
+
+pub fn Projection.title(self) -> Str {
+  match self {
+    :lambert_azimuthal => "Lambert azimuthal equal-area"
+    :albers(_) => "Albers equal-area conic"
+    :cylinder(_) => "cylindrical equal-area"
+    :transverse => "transverse cylindrical equal-area"
+  }
+}
+
+pub fn Projection.parallels(self) -> Parallels? {
+  claim (result is not none) == (@family() == :conic)
+
+  if self is :albers(parallels) { parallels } else { none }
+}
+
+pub type Recommendation {
+  pub readonly ranking: Ranking,
+  pub readonly projection: Projection,
+  pub readonly center: Point,
+}
+  claim @projection.family() == @ranking.candidates[0].family
+
+pub fn recommend(extent: Extent) -> Recommendation { choose(extent, scoring.score(extent)) }
+
+fn choose(extent: Extent, scores: Scores) -> Recommendation {
+  // No family that's passed over has a better score.
+  claim every family: Family { scores.of(family) <= scores.of(result.projection.family()) }
+
+  ranking = Ranking(scores)
+  bounds = extent.bounds
+  projection: Projection = match ranking.best() {
+    :azimuthal => :lambert_azimuthal
+    :conic => :albers(Parallels.between(rounded(bounds.south), rounded(bounds.north)))
+    :cylindrical => match scoring.best_aspect(extent) {
+      :normal => :cylinder(rounded(cylinder_scale(bounds)))
+      :transverse => :transverse
+    }
+  }
+
+  Recommendation { ranking, projection, center: map_center(extent, projection) }
+}
+
+// Returns the scale along the equator that keeps shapes true on average: the mean cosine of the
+// latitude, over the area between the bounds.
+fn cylinder_scale(bounds: Bounds) -> F64 {
+  (south, north) = (bounds.south.to_radians(), bounds.north.to_radians())
+  integral = (north - south) / 2.0 + ((2.0 * north).sin() - (2.0 * south).sin()) / 4.0
+  integral / (north.sin() - south.sin())
+}
+
+// A cone or a cylinder is cut open along the meridian opposite its center. If that would run
+// through a long, lopsided region, the center moves so that the cut is in the widest gap.
+fn map_center(extent: Extent, projection: Projection) -> Point {
+  is_cut = match projection {
+    :albers(_) | :cylinder(_) => extent.bounds.longitudes.has(extent.center.longitude + 180.0)
+    :lambert_azimuthal | :transverse => false
+  }
+
+  if is_cut { extent.bounds.middle() } else { extent.center }
+}
+
+pub fn Recommendation.parameters(self) -> Text {
+  longitude = "+lon_0={plain(rounded(@center.longitude))}"
+  origin = "+lat_0={plain(rounded(@center.latitude))} {longitude}"
+  specific = match @projection {
+    :lambert_azimuthal => "+proj=laea {origin}"
+    :albers(parallels) =>
+      "+proj=aea {origin} +lat_1={plain(parallels.south)} +lat_2={plain(parallels.north)}"
+    :cylinder(scale) => "+proj=cea {longitude} +k_0={plain(scale)}"
+    :transverse => "+proj=tcea {origin}"
+  }
+
+  "{specific} +datum=WGS84 +units=m"
+}
+
+pub fn plain(number: Rounded) -> Text { number.text().without_trailing_zeros() }
