@@ -21,7 +21,7 @@ fn Parallels.between(edge: Rounded, other_edge: Rounded) -> Parallels {
   claim min(edge, other_edge) <= result.south and result.north <= max(edge, other_edge)
 
   (south, north) = (min(edge, other_edge), max(edge, other_edge))
-  inset = (north - south).div(6, :down)
+  inset = (north - south).div(6, :half_even)
   Parallels { south: south + inset, north: north - inset }
 }
 

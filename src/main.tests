@@ -1,0 +1,110 @@
+// These tests run the real main on a simulated machine.
+import server/scenarios { CommandResult, run_command }
+import ./shapes { AnyLongitude, box }
+
+const bering: [u8] = embed "../samples/bering.geojson"
+const antarctica: [u8] = embed "../samples/antarctica.geojson"
+const indonesia: [u8] = embed "../samples/indonesia.geojson"
+
+fn with_tool(scene: fn()) {
+  files = [("bering", bering), ("antarctica", antarctica), ("indonesia", indonesia)]
+  scenarios.run(main, autostart: false, files: files, scene)
+}
+
+test "the Bering Strait gets a conic, in one piece" with scenarios {
+  expected = """
+    Recommended: conic (Albers equal-area conic)
+    Center: 66.0823°N 172.5°W
+    Standard parallels: 62°N and 70°N
+    Parameters: +proj=aea +lat_0=66.0823 +lon_0=-172.5 +lat_1=62 +lat_2=70 +datum=WGS84 +units=m
+
+    Scores:
+      conic       100
+      azimuthal    81
+      cylindrical  54
+
+    Region:
+      Centroid: 66.0823°N 172.5°W
+      Latitudes: 60°N to 72°N
+      Longitudes: 165°E eastward to 150°W
+      Reach: 1310 km
+      By direction: 798 km north, 1228 km east, 676 km south, 1228 km west
+
+    """
+
+  with_tool(() => {
+    expect run_command("bering") == CommandResult { stdout: expected }
+    expect run_command(each("", "-"), input: bering.utf8_lossy())
+      == CommandResult { stdout: expected }
+  })
+}
+
+test "Antarctica is azimuthal, and Indonesia is cylindrical" with scenarios {
+  with_tool(() => {
+    polar = run_command("antarctica").stdout
+    expect polar.starts_with("Recommended: azimuthal") and polar.contains("Longitudes: all\n")
+    expect run_command("indonesia").stdout.starts_with("Recommended: cylindrical")
+  })
+}
+
+test "a degenerate polygon is refused by name, and nothing is recommended" with scenarios {
+  input = `{"type":"Feature","properties":{"name":"Fiji"},"geometry":{"type":"MultiPolygon",`
+    + `"coordinates":[[[[177,-18],[-179,-18],[179,-16]]],[[[178,-19],[179,-19],[178,-19]]]]}}`
+  stderr = `choose-projection: polygon 2 of "Fiji" (feature 1) has a ring with fewer than three `
+    + "distinct points\n"
+  with_tool(() => {
+    expect run_command("", input: input) == CommandResult { exit_code: 1, stderr }
+  })
+}
+
+test "a missing file or a wrong option exits with 2" with scenarios {
+  with_tool(() => {
+    expect run_command("x") == CommandResult {
+      exit_code: 2,
+      stderr: "choose-projection: \"x\": no such file or folder\n",
+    }
+
+    expect run_command("--wrong").exit_code == 2
+  })
+}
+
+test "the whole world has no centroid" {
+  advice = advise(`{"type":"Polygon","coordinates":[[[-180,-90],[180,-90],[180,90],[-180,90]]]}`)
+  expect advice.contains("Centroid: none, so the reach is from 0° 0°\n")
+}
+
+type South = Int where -90 <= it <= 50
+type Height = Int where 1 <= it <= 40
+type Width = Int where 1 <= it <= 179
+
+// Reads a latitude as it's printed, such as 12.5°S.
+fn printed_latitude(text: Str) -> F64 {
+  (number, hemisphere) = text.cut_text("°")
+  degrees = number.to_float() else panic("expected a number")
+  if hemisphere == "S" { -degrees } else { degrees }
+}
+
+test "what's printed keeps the rules about candidates and parallels" (
+  west: AnyLongitude,
+  south: South,
+  width: Width,
+  height: Height,
+) {
+  corners = box(F64(west), F64(south), F64(west + width), F64(south + height))
+  ring = corners.map(corner => "[{corner.longitude},{corner.latitude}]").join(",")
+  advice = advise(`{"type":"Polygon","coordinates":[[` + ring + "]]}")
+  [pick, scores, _] = advice.split_text("\n\n").list() else panic("expected three sections")
+
+  rows = scores.lines()[1..].map(line => line.words().list())
+  expect rows.map(row => row[0]).sorted() == ["azimuthal", "conic", "cylindrical"]
+  expect rows.map(row => row[1].to_int() else panic("expected a score")).reversed().is_sorted()
+  expect pick.starts_with("Recommended: {rows[0][0]} (")
+
+  parallels = pick.lines().filter_map(line => line.strip_prefix("Standard parallels: "))
+  expect parallels.size == if rows[0][0] == "conic" { 1 } else { 0 }
+  expect pick.contains("+lat_1") == (rows[0][0] == "conic")
+  for line in parallels {
+    [first, _, second] = line.words().list() else panic("expected two parallels")
+    expect F64(south) < printed_latitude(first) < printed_latitude(second) < F64(south + height)
+  }
+}

@@ -1,0 +1,99 @@
+// The text that the command prints.
+import ./bounds { Bounds }
+import ./extent { Extent }
+import ./projection { Recommendation, Rounded, plain, rounded }
+import ./ranking { Ranking }
+import ./sphere { Point, wrap_longitude }
+
+const kilometers_per_degree = 111.195  // on a sphere with the Earth's mean radius
+
+pub fn write(extent: Extent, recommendation: Recommendation) -> Text {
+  sections = [
+    pick_lines(recommendation),
+    candidate_lines(recommendation.ranking),
+    region_lines(extent),
+  ]
+
+  sections.map(lines => lines.join("\n") + "\n").join("\n")
+}
+
+fn pick_lines(recommendation: Recommendation) -> List<Text> {
+  pick = recommendation.projection
+  var lines: List<Text> = [
+    "Recommended: {pick.family().name} ({pick.title()})",
+    "Center: {place(recommendation.center)}",
+  ]
+
+  if pick.parallels() is some(parallels) {
+    lines.push("Standard parallels: {latitude(parallels.south)} and {latitude(parallels.north)}")
+  }
+
+  lines.push("Parameters: {recommendation.parameters()}")
+  lines
+}
+
+fn candidate_lines(ranking: Ranking) -> List<Text> {
+  var lines: List<Text> = ["Scores:"]
+  for candidate in ranking.candidates {
+    lines.push("  {candidate.family.name.pad_end(12)}{candidate.score.text().pad_start(3)}")
+  }
+
+  lines
+}
+
+fn region_lines(extent: Extent) -> List<Text> {
+  (bounds, reach) = (extent.bounds, extent.reach)
+  centroid = if extent.has_centroid {
+    place(extent.center)
+  } else {
+    "none, so the reach is from {place(extent.center)}"
+  }
+
+  [
+    "Region:",
+    "  Centroid: {centroid}",
+    "  Latitudes: {latitude(rounded(bounds.south))} to {latitude(rounded(bounds.north))}",
+    "  Longitudes: {longitude_range(bounds)}",
+    "  Reach: {distance(reach.farthest)}",
+    "  By direction: {distance(reach.north)} north, {distance(reach.east)} east, "
+      + "{distance(reach.south)} south, {distance(reach.west)} west",
+  ]
+}
+
+fn longitude_range(bounds: Bounds) -> Text {
+  if bounds.circles_globe() { return "all" }
+  "{longitude(bounds.longitudes.west)} eastward to {longitude(bounds.longitudes.east)}"
+}
+
+fn place(point: Point) -> Text {
+  "{latitude(rounded(point.latitude))} {longitude(point.longitude)}"
+}
+
+fn latitude(degrees: Rounded) -> Text { with_hemisphere(degrees, "N", "S") }
+
+fn longitude(degrees: F64) -> Text { with_hemisphere(rounded(wrap_longitude(degrees)), "E", "W") }
+
+fn with_hemisphere(degrees: Rounded, positive: Str, negative: Str) -> Text {
+  letter = if degrees == 0 or degrees.abs() == 180 {
+    ""
+  } else if degrees > 0 {
+    positive
+  } else {
+    negative
+  }
+
+  "{plain(degrees.abs())}°{letter}"
+}
+
+fn distance(degrees: F64) -> Text {
+  kilometers = degrees * kilometers_per_degree
+  if kilometers < 10.0 {
+    "{(kilometers * 1000.0).to_fixed(0)} m"
+  } else {
+    "{kilometers.to_fixed(0)} km"
+  }
+}
+
+expect place(Point { longitude: 190.25, latitude: -0.00004 }) == "0° 169.75°W"
+expect place(Point { longitude: -180.0, latitude: -12.34567 }) == "12.3457°S 180°"
+expect distance(0.01) == "1112 m" and distance(90.0) == "10008 km"
