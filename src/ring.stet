@@ -1,5 +1,4 @@
 // One closed line on the globe, and the area and centroid of what it encloses.
-import arrays
 import math { tau }
 import vectors { Vec3, vec3 }
 import extra/space
@@ -114,9 +113,8 @@ fn unroll(points: [Point]) -> List<Point> {
 
   var path: List<Point> = [corners[0]], shift = 0.0
   for index in 0..corners.size {
-    [before, start, end, after] =
-      arrays.map([-1, 0, 1, 2], offset => corners[(index + offset).floor_mod(corners.size)])
-
+    (before, start) = (corners[(index - 1).floor_mod(corners.size)], corners[index])
+    (end, after) = (corners[(index + 1) % corners.size], corners[(index + 2) % corners.size])
     step = end.longitude - start.longitude
     if step.abs() > 180.0 and not is_full_turn(before, start, end, after) {
       shift -= 360.0 * (step / 360.0).round()
