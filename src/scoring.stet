@@ -10,6 +10,9 @@ const roundness_allowance = 1.6
 // A region is along the equator if its middle latitude is less than this.
 const equatorial_limit = 15.0
 
+// This much longitude counts as all of it, since files often stop just short of 180.
+const all_around = 359.0
+
 // A cylinder touches the globe along the equator, or along a meridian if it's transverse.
 pub type Aspect = normal | transverse
 
@@ -39,7 +42,8 @@ fn percentage(share: F64) -> Score {
 // A cone or a cylinder would have to tear open a region that's at a pole or all around one. But one
 // that's centered near the equator, such as the whole world, has no better choice.
 fn is_polar(extent: Extent) -> Bool {
-  (extent.bounds.reaches_pole() or extent.bounds.circles_globe()) and remoteness(extent) >= 1.0
+  is_all_around = extent.bounds.longitudes.width() >= all_around
+  (extent.bounds.reaches_pole() or is_all_around) and remoteness(extent) >= 1.0
 }
 
 // Returns 0 on the equator, and 1 where middle latitudes begin.

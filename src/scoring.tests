@@ -85,3 +85,8 @@ test "the scores of a small box can be worked out by hand" {
   expect score(measure(strip(0, 20, 0.2, 2.0)))
     == Scores { azimuthal: 71, conic: 100, cylindrical: 75 }
 }
+
+test "a polar region is azimuthal even if its file stops just short of the pole and of 180" {
+  halves = [box(-179.99, -89.99, 0.0, -70.0), box(0.0, -89.99, 179.99, -70.0)]
+  expect pick(region_of(halves)) == :azimuthal
+}
