@@ -4,11 +4,39 @@
 - **Which input format?** The spec says "polygons in longitude and latitude". The command reads GeoJSON.
 - **Which projection of each family?** The command gives the equal-area one, as a PROJ string, since an analyst usually compares quantities across her map.
 - **What does a region that's stretched north to south get?** The spec doesn't say. It gets a cylindrical projection in the transverse aspect. No oblique cone or cylinder is offered, so a diagonal region usually gets an azimuthal one.
+- **Is a belt all the way around the globe at middle latitudes conic?** It's stretched east to west, but a cone would split it, so it gets an azimuthal projection.
+- **When are two points distinct?** When their coordinates differ. So `[180, 66]` and `[-180, 66]` are two points, as are two longitudes at a pole, which lets a polar cap be written as a box.
 
 ## Rules that must always hold
 1. My list of candidates has each of the three families exactly once, in order of score, with the recommended one first.
 2. I see standard parallels only for a conic, and the southern one is never north of the other.
 3. A polygon with fewer than three distinct points is refused by name. No polygon of mine is silently dropped.
 4. A compact, round region gets an azimuthal projection, one stretched east to west at middle latitudes gets a conic, and one along the equator gets a cylindrical projection.
-5. A region that crosses the antimeridian is measured in one piece, as it would be anywhere else, and its map doesn't cut it in two.
+5. A region that crosses the antimeridian is measured in one piece, as it would be anywhere else, and its map doesn't cut it in two unless it goes all the way around the globe.
 6. A region that contains a pole is measured in one piece, and gets an azimuthal projection if it stays on one side of the equator.
+
+## Other rules
+Reading:
+- Longitudes run from -360 to 360, and latitudes from -90 to 90. Altitudes are ignored. The JSON reader takes up to 1 GiB.
+- A feature is named by its `name` or `NAME` property, or else its `id`, and always by its number. Only the first problem is reported.
+- A point, a line, a feature with no geometry and an input with no polygons are refused.
+- A polygon is refused if it has no area, or if one of its holes has fewer than three distinct points.
+- A polygon is refused if it crosses itself or has a hole outside it. That's judged along 32 meridians, and up to 1% is let through.
+
+Geometry:
+- The Earth is a sphere. An edge is straight in longitude and latitude, as in GeoJSON.
+- A ring may run in either direction, and needn't repeat its first point.
+- An edge from -180 to 180 goes all the way around if the ring runs along the antimeridian to it and back from it, as in a box around the world. Otherwise it has no length.
+- A ring around the globe encloses its smaller side. With a hole that also goes around, it encloses the belt between the two.
+- Where polygons overlap, the overlap counts toward the centroid once for each.
+- The reach in a direction is how far the region extends that way on an azimuthal equidistant map about the centroid. If the region holds the centroid's antipode, every reach is half the globe.
+- A region that's balanced about the globe's center has no centroid, and is measured from the middle of its bounds.
+
+Choosing:
+- A region is round until its reach is 1.6 times half its span of latitude, or 1.6 times its larger reach east or west.
+- A region is polar if it touches a pole or spans 359° of longitude, and its middle latitude is 15° or more from the equator. The conic and cylindrical families then score 0.
+- A transverse cylinder is only considered if the whole region is within 90° of longitude of its centroid.
+- Scores are rounded down. Ties go to azimuthal, then conic, then cylindrical.
+- The center is the centroid. But if the meridian opposite it is among the region's longitudes, a conic or a normal cylinder is centered on the middle of the region's bounds.
+- The standard parallels are a sixth of the way in from the region's southern and northern edges.
+- A normal cylinder's `+k_0` is the mean cosine of the region's band of latitudes.
