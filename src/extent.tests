@@ -1,4 +1,6 @@
-import ./shapes { AnyLongitude, at, box, circle, distance, parallel, region_of, travel, with_hole }
+import ./shapes {
+  AnyLongitude, at, box, circle, distance, parallel, region_of, travel, with_hole, with_holes,
+}
 
 fn Reach.is_near(self, other: Reach, tolerance: F64) -> Bool {
   @farthest.is_near(other.farthest, tolerance)
@@ -58,4 +60,25 @@ test "a region that holds its centroid's antipode reaches all the way around" {
 test "a region with no centroid is measured from the middle of its bounds" {
   extent = measure(region_of([box(-180.0, -23.0, 180.0, 23.0)]))
   expect not extent.has_centroid and extent.center == at(0.0, 0.0)
+}
+
+test "every polygon counts toward the reach, wherever it comes in the list" {
+  islands = [(0.0, 10.0), (90.0, 20.0), (180.0, 30.0), (270.0, 40.0)].map(((bearing, length)) => {
+    circle(travel(at(175.0, 20.0), bearing, length), 1.0)
+  })
+
+  first = each(0..4)
+  reach = reach_from(at(175.0, 20.0), region_of(islands[first..] + islands[..first]))
+  expected = Reach { farthest: 41.0, north: 11.0, east: 21.0, south: 31.0, west: 41.0 }
+  expect reach.is_near(expected, 0.1)
+}
+
+test "the antipode may be in any polygon, but a hole takes it out" {
+  (near, far) = (box(-1.0, -1.0, 1.0, 1.0), box(170.0, -10.0, 190.0, 10.0))
+  rings: List<List<Point>> = each([near, far], [far, near])
+  expect reach_from(at(0.0, 0.0), region_of(rings)) == Reach.uniform(180.0)
+
+  holes: List<List<Point>> = [box(172.0, 6.0, 174.0, 8.0), circle(at(180.0, 0.0), 3.0)]
+  reach = reach_from(at(0.0, 0.0), with_holes(far, each(holes, holes.reversed())))
+  expect reach.is_near(Reach.uniform(177.0), 0.01)
 }

@@ -1,6 +1,7 @@
 // These tests run the real main on a simulated machine.
 import server/scenarios { CommandResult, run_command }
-import ./shapes { AnyLongitude, box }
+import ./shapes { AnyLongitude, at, box }
+import ./sphere { Point }
 
 const bering: [u8] = embed "../samples/bering.geojson"
 const antarctica: [u8] = embed "../samples/antarctica.geojson"
@@ -107,4 +108,26 @@ test "what's printed keeps the rules about candidates and parallels" (
     [first, _, second] = line.words().list() else panic("expected two parallels")
     expect F64(south) < printed_latitude(first) < printed_latitude(second) < F64(south + height)
   }
+}
+
+fn multipolygon(rings: [List<Point>]) -> Text {
+  polygons = rings.map(ring => "[[{ring.map(p => "[{p.longitude},{p.latitude}]").join(",")}]]")
+  `{"type":"MultiPolygon","coordinates":[` + polygons.join(",") + "]}"
+}
+
+test "the center that's printed is the map's, where that isn't the centroid" {
+  advice = advise(multipolygon([
+    box(100.0, 40.0, 130.0, 50.0),
+    box(130.0, 40.0, 250.0, 40.1),
+    box(250.0, 40.0, 350.0, 40.1),
+  ]))
+
+  expect advice.contains("Center: 45°N 135°W\n") and advice.contains("+lat_0=45 +lon_0=-135 ")
+  expect not advice.contains("Centroid: 45°N 135°W\n")
+}
+
+test "each reach is printed with its own direction" {
+  // The centroid is at 0° 0°, and a degree is 111 km.
+  advice = advise(multipolygon([[at(-0.4, -0.1), at(0.3, -0.5), at(0.1, 0.6)]]))
+  expect advice.ends_with("By direction: 67 km north, 33 km east, 56 km south, 44 km west\n")
 }

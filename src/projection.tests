@@ -1,5 +1,5 @@
 import ./extent { measure }
-import ./shapes { AnyLongitude, box, parallel, region_of }
+import ./shapes { AnyLongitude, at, box, circle, parallel, region_of }
 
 fn recommend_for(rings: [List<Point>]) -> Recommendation { recommend(measure(region_of(rings))) }
 
@@ -12,6 +12,11 @@ test "each projection has its parameters" {
   expect parameters_for(box(170.0, -10.0, 200.0, 10.0)) == "+proj=cea +lon_0=-175 +k_0=0.995"
   expect parameters_for(box(29.0, -20.0, 31.0, 20.0)) == "+proj=tcea +lat_0=0 +lon_0=30"
   expect parameters_for(box(-180.0, -90.0, 180.0, 90.0)) == "+proj=cea +lon_0=0 +k_0=0.7854"
+}
+
+test "an azimuthal or a transverse projection is centered on the region" {
+  expect parameters_for(circle(at(-100.5, 40.25), 5.0)) == "+proj=laea +lat_0=40.25 +lon_0=-100.5"
+  expect parameters_for(box(-72.0, -55.0, -70.0, -15.0)) == "+proj=tcea +lat_0=-33.346 +lon_0=-71"
 }
 
 test "the standard parallels are a sixth of the way in, south first in either hemisphere" {

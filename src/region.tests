@@ -1,4 +1,4 @@
-import ./shapes { at, box, circle, distance, parallel, region_of, with_hole }
+import ./shapes { at, box, circle, distance, parallel, region_of, with_hole, with_holes }
 
 fn centroid_of(region: Region) -> Point { region.centroid() else panic("expected a centroid") }
 
@@ -54,6 +54,27 @@ test "a hole counts against its polygon" {
     box(15.0, 50.0, 25.0, 60.0),
   ])
 
+  expect distance(centroid_of(holed), centroid_of(pieces)) < 1e-8
+}
+
+test "every hole counts against its polygon's area and centroid" {
+  holed = with_holes(box(0.0, 30.0, 30.0, 60.0), [
+    box(2.0, 40.0, 4.0, 50.0),
+    box(10.0, 40.0, 15.0, 50.0).reversed(),
+    box(20.0, 40.0, 28.0, 50.0),
+  ])
+
+  pieces = region_of([
+    box(0.0, 30.0, 30.0, 40.0),
+    box(0.0, 40.0, 2.0, 50.0),
+    box(4.0, 40.0, 10.0, 50.0),
+    box(15.0, 40.0, 20.0, 50.0),
+    box(28.0, 40.0, 30.0, 50.0),
+    box(0.0, 50.0, 30.0, 60.0),
+  ])
+
+  expect holed.polygons[0].mass().area
+    .is_near(pieces.polygons.sum(piece => piece.mass().area), 1e-9)
   expect distance(centroid_of(holed), centroid_of(pieces)) < 1e-8
 }
 

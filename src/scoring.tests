@@ -90,3 +90,19 @@ test "a polar region is azimuthal even if its file stops just short of the pole 
   halves = [box(-179.99, -89.99, 0.0, -70.0), box(0.0, -89.99, 179.99, -70.0)]
   expect pick(region_of(halves)) == :azimuthal
 }
+
+test "a transverse cylinder is scored by the larger of the reaches east and west" {
+  // The centroid is a third of the way from the long side to the tip. So this strays 0.2 from its
+  // meridian and 0.5 from its parallel, and reaches 0.51.
+  tip = at(each(0.3, -0.3), 0.0)
+  expect score(measure(region_of([[at(0.0, -0.5), at(0.0, 0.5), tip]])))
+    == Scores { azimuthal: 62, conic: 0, cylindrical: 100 }
+}
+
+test "a transverse cylinder is only considered within 90 degrees of longitude of the centroid" {
+  // So near the pole, the island is close to the strip's meridian whatever its longitude.
+  side = each(1.0, -1.0)
+  (edge, family) = each((89.5, Family.cylindrical), (90.5, Family.azimuthal))
+  island = box(side * edge, 88.0, side * (edge - 0.1), 88.1)
+  expect pick(region_of([box(-1.0, 20.0, 1.0, 85.0), island])) == family
+}

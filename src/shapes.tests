@@ -52,6 +52,8 @@ pub fn region_of(rings: [List<Point>]) -> Region {
   Region(rings.map(outer => Outline { name: "a shape", outer }))
 }
 
-pub fn with_hole(outer: [Point], hole: [Point]) -> Region {
-  Region([Outline { name: "a shape", outer, holes: [hole] }])
+pub fn with_holes(outer: [Point], holes: [List<Point>]) -> Region {
+  Region([Outline { name: "a shape", outer, holes }])
 }
+
+pub fn with_hole(outer: [Point], hole: [Point]) -> Region { with_holes(outer, [hole]) }
