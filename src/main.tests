@@ -1,5 +1,7 @@
 // These tests run the real main on a simulated machine.
+import random
 import server/scenarios { CommandResult, run_command }
+import ./model { Island, Rectangle, expected_advice }
 import ./shapes { AnyLongitude, at, box }
 import ./sphere { Point }
 
@@ -110,9 +112,17 @@ test "what's printed keeps the rules about candidates and parallels" (
   }
 }
 
-fn multipolygon(rings: [List<Point>]) -> Text {
-  polygons = rings.map(ring => "[[{ring.map(p => "[{p.longitude},{p.latitude}]").join(",")}]]")
+fn ring_json(ring: [Point]) -> Text {
+  "[{ring.map(point => "[{point.longitude},{point.latitude}]").join(",")}]"
+}
+
+fn multipolygon_json(polygons: [Text]) -> Text {
   `{"type":"MultiPolygon","coordinates":[` + polygons.join(",") + "]}"
+}
+
+// Each ring is a polygon of its own.
+fn multipolygon(rings: [List<Point>]) -> Text {
+  multipolygon_json(rings.map(ring => "[{ring_json(ring)}]"))
 }
 
 test "the center that's printed is the map's, where that isn't the centroid" {
@@ -130,4 +140,66 @@ test "each reach is printed with its own direction" {
   // The centroid is at 0° 0°, and a degree is 111 km.
   advice = advise(multipolygon([[at(-0.4, -0.1), at(0.3, -0.5), at(0.1, 0.6)]]))
   expect advice.ends_with("By direction: 67 km north, 33 km east, 56 km south, 44 km west\n")
+}
+
+// Returns a box with up to three holes side by side, of different heights.
+fn island(west: F64, south: Int, width: Int, height: Int, hole_count: Int) -> Island {
+  step = F64(width / 7)
+  holes = List.filled_by(if width < 7 or height < 5 { 0 } else { hole_count }, index => Rectangle {
+    west: west + F64(2 * index + 1) * step,
+    south: F64(south + 1),
+    east: west + F64(2 * index + 2) * step,
+    north: F64(south + 1 + (height - 2) * (index + 1) / 3),
+  })
+
+  outer = Rectangle { west, south: F64(south), east: west + F64(width), north: F64(south + height) }
+  Island { outer, holes }
+}
+
+// Returns up to four islands, from a few degrees across to most of the globe. Each is moved east by
+// its own fraction of a degree, so that no two gaps tie and no side runs through an antipode.
+// The fractions are exact in binary, which keeps each width whole, and nothing halfway between two
+// of them is a tie at four decimal places.
+fn random_islands(edit rng: random.Rng) -> List<Island> {
+  (across, up) = ([8, 40, 120, 360][rng.below(4)], [4, 16, 60, 179][rng.below(4)])
+  (left, bottom) = (rng.below(360), rng.below(181 - up) - 90)
+  var islands = List<Island>()
+  for offset in [0.0, 101.0, 307.0, 719.0].first_items(1 + rng.below(4)) {
+    west = F64((left + rng.below(across)) % 360 - 180) + offset / 1024.0
+    (width, height) = (1 + rng.below(min(across, 179)), 1 + rng.below(up))
+    islands.push(island(west, bottom + rng.below(up - height + 1), width, height, rng.below(4)))
+  }
+
+  islands
+}
+
+// Writes each ring in either direction, from any corner.
+fn islands_json(islands: [Island], edit rng: random.Rng) -> Text {
+  multipolygon_json(islands.map(island => {
+    rings = ([island.outer] + island.holes).map(side => {
+      corners = box(side.west, side.south, side.east, side.north)
+      first = rng.below(4)
+      ring = corners[first..4] + corners[..first + rng.below(2)]
+      ring_json(if rng.below(2) == 0 { ring.reversed() } else { ring })
+    })
+
+    "[{rings.join(",")}]"
+  }))
+}
+
+fn expect_as_modeled(islands: [Island], edit rng: random.Rng) {
+  advice = advise(islands_json(islands, edit rng))
+  expect advice.replace("+lon_0=-180", "+lon_0=180") == expected_advice(islands)
+}
+
+test "all that's printed agrees with a plain model" (seed: u64) {
+  var rng = random.new(seed)
+  expect_as_modeled(random_islands(edit rng), edit rng)
+}
+
+test "it agrees at the poles, on the antimeridian and where middle latitudes begin" {
+  var rng = random.new(1)
+  (south, height) = each((-90, 180), (-90, 150), (-59, 149), (80, 10), (-20, 10), (9, 10), (-2, 10))
+  west = each(-180.0, 170.0, 91.0)
+  expect_as_modeled([island(west, south, each(20, 89, 178), height, 3)], edit rng)
 }

@@ -36,7 +36,9 @@ pub fn best_aspect(extent: Extent) -> Aspect {
 }
 
 fn percentage(share: F64) -> Score {
-  (100.0 * share).floor().to_int(0, 100) else panic("a region has some length and some width")
+  // A whole percentage may have been computed as a hair less, and mustn't lose a point for it.
+  percent = (100.0 * share + 1e-9).floor()
+  percent.to_int(0, 100) else panic("a region has some length and some width")
 }
 
 // A cone or a cylinder would have to tear open a region that's at a pole or all around one. But one

@@ -86,6 +86,11 @@ test "the scores of a small box can be worked out by hand" {
     == Scores { azimuthal: 71, conic: 100, cylindrical: 75 }
 }
 
+test "a score that's a whole percentage isn't rounded down to the one below" {
+  // Its middle latitude is 62.5°, and 15 is 24% of that.
+  expect score(measure(region_of([box(0.0, 61.0, 40.0, 64.0)]))).cylindrical == 24
+}
+
 test "a polar region is azimuthal even if its file stops just short of the pole and of 180" {
   halves = [box(-179.99, -89.99, 0.0, -70.0), box(0.0, -89.99, 179.99, -70.0)]
   expect pick(region_of(halves)) == :azimuthal

@@ -23,8 +23,8 @@ pub fn parallel(latitude: F64) -> List<Point> {
 }
 
 // Returns where you end up by traveling a distance from a point, on a bearing clockwise from north.
-pub fn travel(start: Point, bearing: F64, distance: F64) -> Point {
-  (latitude, heading) = (start.latitude.to_radians(), bearing.to_radians())
+pub fn travel(start: Point, course: F64, distance: F64) -> Point {
+  (latitude, heading) = (start.latitude.to_radians(), course.to_radians())
   arc = distance.to_radians()
   outward = latitude.cos() * arc.cos() - latitude.sin() * arc.sin() * heading.cos()
   up = latitude.sin() * arc.cos() + latitude.cos() * arc.sin() * heading.cos()
@@ -36,7 +36,7 @@ pub fn travel(start: Point, bearing: F64, distance: F64) -> Point {
 }
 
 pub fn circle(center: Point, radius: F64) -> List<Point> {
-  List.filled_by(360, bearing => travel(center, F64(bearing) + 0.5, radius))
+  List.filled_by(360, degree => travel(center, F64(degree) + 0.5, radius))
 }
 
 // The haversine formula.
@@ -45,6 +45,14 @@ pub fn distance(a: Point, b: Point) -> F64 {
   east = ((b.longitude - a.longitude).to_radians() / 2.0).sin().powi(2)
   haversine = north + a.latitude.to_radians().cos() * b.latitude.to_radians().cos() * east
   2.0 * min(haversine, 1.0).sqrt().asin().to_degrees()
+}
+
+// Returns the direction that you set out in from one point to another, clockwise from north.
+pub fn bearing(from: Point, to: Point) -> F64 {
+  (start, end) = (from.latitude.to_radians(), to.latitude.to_radians())
+  east = (to.longitude - from.longitude).to_radians()
+  northward = start.cos() * end.sin() - start.sin() * end.cos() * east.cos()
+  (east.sin() * end.cos()).atan2(northward).to_degrees()
 }
 
 // Each ring is a polygon of its own.
