@@ -136,6 +136,15 @@ test "the center that's printed is the map's, where that isn't the centroid" {
   expect not advice.contains("Centroid: 45°N 135°W\n")
 }
 
+test "the center is rounded the same way on its own line and in the parameters" {
+  // The centroid's longitude is halfway between two that can be printed.
+  west = F64(each(1..40))
+  advice = advise(multipolygon([box(west, 0.0, west + 0.0001, 0.0001)]))
+  [_, center, parameters, ..] = advice.lines() else panic("expected the pick's lines")
+  longitude = center.cut_last(' ').1 else panic("expected a longitude")
+  expect parameters.contains("+lon_0={longitude.trim_suffix("°E")} ")
+}
+
 test "each reach is printed with its own direction" {
   // The centroid is at 0° 0°, and a degree is 111 km.
   advice = advise(multipolygon([[at(-0.4, -0.1), at(0.3, -0.5), at(0.1, 0.6)]]))

@@ -11,7 +11,13 @@ pub table Pole | latitude: F64 {
 }
 
 // Returns the same meridian, from -180 to 180.
-pub fn wrap_longitude(longitude: F64) -> F64 { 180.0 - (180.0 - longitude).floor_mod(360.0) }
+pub fn wrap_longitude(longitude: F64) -> F64 {
+  // One that's in range is left exactly as it is, so that it's always rounded to the same digits.
+  claim if -180.0 < longitude <= 180.0 { result == longitude }
+
+  if -180.0 < longitude <= 180.0 { return longitude }
+  180.0 - (180.0 - longitude).floor_mod(360.0)
+}
 
 // Returns the unit vector whose z is toward the north pole, and whose x is toward longitude 0.
 pub fn Point.to_vector(self) -> Vec3<F64> {
