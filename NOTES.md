@@ -26,6 +26,7 @@ Reading:
 Geometry:
 - The Earth is a sphere. An edge is straight in longitude and latitude, as in GeoJSON.
 - A ring may run in either direction, and needn't repeat its first point.
+- An edge that spans exactly 180° of longitude goes the way that it's written.
 - An edge from -180 to 180 goes all the way around if the ring runs along the antimeridian to it and back from it, as in a box around the world. Otherwise it has no length.
 - A ring around the globe encloses its smaller side. With a hole that also goes around, it encloses the belt between the two.
 - Where polygons overlap, the overlap counts toward the centroid once for each.

@@ -8,6 +8,10 @@ import ./sphere { Point, Pole }
 // A long edge is measured in pieces of at most this many degrees.
 const longest_piece = 0.5
 
+// An edge that spans no more longitude than this goes the way that it's written. The margin is for
+// rounding, since 357.6 - 177.6 comes out as a hair more than 180.
+const half_turn = 180.0 + 1e-9
+
 // An area on the unit sphere, and the integral of the position over that area, which points at its
 // centroid.
 pub data Mass { area: F64 = 0.0, moment: Vec3<F64> = vec3(0.0, 0.0, 0.0) }
@@ -116,7 +120,7 @@ fn unroll(points: [Point]) -> List<Point> {
     (before, start) = (corners[(index - 1).floor_mod(corners.size)], corners[index])
     (end, after) = (corners[(index + 1) % corners.size], corners[(index + 2) % corners.size])
     step = end.longitude - start.longitude
-    if step.abs() > 180.0 and not is_full_turn(before, start, end, after) {
+    if step.abs() > half_turn and not is_full_turn(before, start, end, after) {
       shift -= 360.0 * (step / 360.0).round()
     }
 

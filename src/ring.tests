@@ -32,6 +32,13 @@ test "a box across the antimeridian is one small box" {
   expect ring.centroid().longitude.is_near(-178.0, 1e-9)
 }
 
+test "an edge of exactly 180 degrees goes the way that it's written, whatever its decimals" {
+  tenths = each(1776, 1781, 1100, 0, -1, -1799, -3596)
+  (west, east) = (F64(tenths) / 10.0, F64(tenths + 1800) / 10.0)
+  ring = Ring([at(west, -10.0), at(east, -10.0), at(east, 10.0), at(west, 10.0)])
+  expect distance(ring.centroid(), at(west + 90.0, 0.0)) < 1e-7
+}
+
 test "a polar cap is the same however it's written" {
   rim: List<Point> = [at(-180.0, -70.0), at(-60.0, -70.0), at(60.0, -70.0), at(180.0, -70.0)]
   ring = Ring(
