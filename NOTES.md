@@ -21,7 +21,7 @@ Reading:
 - A feature is named by its `name` or `NAME` property, or else its `id`, and always by its number. Only the first problem is reported.
 - A point, a line, a feature with no geometry and an input with no polygons are refused.
 - A polygon is refused if it has no area, or if one of its holes has fewer than three distinct points.
-- A polygon is refused if it crosses itself or has a hole outside it. That's judged along 32 meridians, and up to 1% is let through.
+- A polygon is refused if it crosses itself or has a hole outside it. That's judged along 32 meridians, and one more through each hole that's over 1% of its area, and up to 1% is let through. But a hole whose middle is beyond its ring's longitudes or latitudes is refused however small it is.
 
 Geometry:
 - The Earth is a sphere. An edge is straight in longitude and latitude, as in GeoJSON.

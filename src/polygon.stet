@@ -12,6 +12,9 @@ const least_width = 1e-11
 const most_tangled_share = 0.01
 const sampled_meridians = 32
 
+// A hundred large holes would take up all of a polygon, so a sound one never needs more than this.
+const most_meridians = sampled_meridians + 100
+
 pub type Polygon {
   pub readonly name: Text,
   pub readonly outer: Ring,
@@ -97,16 +100,40 @@ pub fn Polygon.contains(self, point: Point) -> Bool {
 // A twisted ring or a stray hole has parts whose area counts as negative or double, which can put
 // the centroid anywhere.
 fn Polygon.is_tangled(self) -> Bool {
-  span = @outer.longitudes()
-  if @holes.any(hole => not span.has(hole.longitudes().at(0.5))) { return true }
+  if @has_distant_hole() { return true }
 
   var sound = 0.0, tangled = 0.0
-  for sample in 0..sampled_meridians {
-    for section in @sections(span.at((F64(sample) + 0.5) / F64(sampled_meridians))) {
+  for longitude in @meridians_to_sample() {
+    for section in @sections(longitude) {
       length = section.north - section.south
       if section.depth == 1.0 { sound += length } else if section.depth != 0.0 { tangled += length }
     }
   }
 
   tangled > most_tangled_share * sound + least_width.to_degrees()
+}
+
+// However small it is, a hole that's beyond its ring's bounds would stretch the region's.
+fn Polygon.has_distant_hole(self) -> Bool {
+  (span, (south, north)) = (@outer.longitudes(), @outer.latitudes())
+  @holes.any(hole => {
+    (low, high) = hole.latitudes()
+    not (span.has(hole.longitudes().at(0.5)) and south <= (low + high) / 2.0 <= north)
+  })
+}
+
+// A hole that's large enough to matter could lie between two evenly spaced meridians, so it gets
+// one of its own.
+fn Polygon.meridians_to_sample(self) -> List<F64> {
+  span = @outer.longitudes()
+  var meridians = List.filled_by(sampled_meridians, sample => {
+    span.at((F64(sample) + 0.5) / F64(sampled_meridians))
+  })
+
+  for hole in @holes {
+    is_large = hole.mass.area > most_tangled_share * @outer.mass.area
+    if is_large and meridians.size < most_meridians { meridians.push(hole.longitudes().at(0.5)) }
+  }
+
+  meridians
 }

@@ -1,4 +1,4 @@
-import ./shapes { AnyLongitude, at, box, parallel, region_of, with_hole }
+import ./shapes { AnyLongitude, at, box, parallel, region_of, with_hole, with_holes }
 
 test "a box whose corners are out of order is refused" (longitude: AnyLongitude) {
   [a, b, c, d, _] = box(F64(longitude), 40.0, F64(longitude) + 10.0, 50.0) else panic("five points")
@@ -14,6 +14,29 @@ test "a ring that goes around twice is refused" {
 test "an island that's written as a hole is refused" {
   island = each(box(20.0, 0.0, 22.0, 2.0), box(2.0, 20.0, 4.0, 22.0), box(2.0, 8.0, 6.0, 12.0))
   expect with_hole(box(0.0, 0.0, 10.0, 10.0), island) fails Refusal { problem: :tangled, .. }
+}
+
+test "a speck that's written as a hole is refused on any side, and after a sound hole" {
+  (x, y) = each((1.1, 50.0), (1.1, -50.0), (60.0, 5.0), (-20.0, 5.0))
+  holes: List<List<Point>> = [box(2.0, 2.0, 4.0, 4.0), box(x, y, x + 0.01, y + 0.01)]
+  expect with_holes(box(0.0, 0.0, 40.0, 10.0), holes) fails Refusal { problem: :tangled, .. }
+}
+
+test "a large stray hole is refused, even between two of the sampled meridians" {
+  // The polygon is a thin L, and the meridians nearest the hole are 10.625 and 11.875.
+  foot: List<Point> = [at(0.0, 0.0), at(40.0, 0.0), at(40.0, 0.2), at(0.2, 0.2)]
+  outer = foot + [at(0.2, 30.0), at(0.0, 30.0)]
+  expect with_hole(outer, box(10.7, 20.0, 11.8, 23.0)) fails Refusal { problem: :tangled, .. }
+}
+
+test "a hole may lie between its ring and the pole, or touch its ring" {
+  side = each(1.0, -1.0)
+  expect with_hole(parallel(side * 60.0), box(0.0, side * 70.0, 9.0, side * 80.0)) succeeds
+  expect with_hole(box(0.0, 0.0, 9.0, side * 9.0), [
+    at(0.0, 0.0),
+    at(5.0, side),
+    at(1.0, side),
+  ]) succeeds
 }
 
 test "a hole may be on the other side of the antimeridian" {

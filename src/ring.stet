@@ -75,6 +75,18 @@ pub fn Ring.longitudes(self) -> Span {
   span
 }
 
+// Returns the southern and northern limits of what it encloses.
+pub fn Ring.latitudes(self) -> (F64, F64) {
+  start = @pole?.latitude else @path[0].latitude
+  var south = start, north = start
+  for point in @path {
+    south = min(south, point.latitude)
+    north = max(north, point.latitude)
+  }
+
+  (south, north)
+}
+
 // Returns the crossings of a meridian, in no particular order.
 pub fn Ring.crossings(self, longitude: F64) -> List<Crossing> {
   var found = List<Crossing>()
