@@ -1,6 +1,6 @@
 // A polygon that's fit to measure: a ring, less its holes.
 import ./outline { Outline, Refusal, is_degenerate }
-import ./ring { Crossing, Mass, Ring }
+import ./ring { Crossing, Mass, Ring, passes_latitudes }
 import ./sphere { Point, Pole }
 
 // A polygon that's thinner than this on average, in radians, is a line with rounding errors. It's
@@ -21,10 +21,20 @@ pub type Polygon {
   pub readonly holes: List<Ring>,
 }
 
+// The polygon has the outline's name, its outer ring and each of its holes.
+pub spec fn is_made_from(polygon: Polygon, outline: Outline) -> Bool {
+  polygon.name == outline.name
+    and passes_latitudes(polygon.outer.path, outline.outer)
+    and polygon.holes.size == outline.holes.size
+    and every at in 0..outline.holes.size {
+      passes_latitudes(polygon.holes[at].path, outline.holes[at])
+    }
+}
+
 pub fn Polygon.new(outline: Outline) -> Polygon {
   claim (fails Refusal { problem: :too_few_points, .. }) == is_degenerate(outline)
   claim if fails Refusal { name, .. } { name == outline.name }
-  claim if succeeds { result.name == outline.name }
+  claim if succeeds { is_made_from(result, outline) }
 
   if outline.has_too_few_points() {
     fail Refusal { name: outline.name, problem: :too_few_points }

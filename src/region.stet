@@ -1,6 +1,6 @@
 // All of the analyst's polygons, taken together.
 import ./outline { Outline, Refusal, is_degenerate, whole_input }
-import ./polygon { Polygon }
+import ./polygon { Polygon, is_made_from }
 import ./ring { Mass }
 import ./sphere { Point }
 
@@ -20,7 +20,7 @@ pub fn Region.new(outlines: [Outline]) -> Region {
   // No polygon is dropped.
   claim if succeeds {
     result.polygons.size == outlines.size
-      and every at in 0..outlines.size { result.polygons[at].name == outlines[at].name }
+      and every at in 0..outlines.size { is_made_from(result.polygons[at], outlines[at]) }
   }
 
   if outlines.is_empty() { fail Refusal { name: whole_input, problem: :no_polygons } }

@@ -36,10 +36,19 @@ pub type Ring {
 // A place where a meridian meets a ring. Going north, the step is 1 into the ring and -1 out of it.
 pub data Crossing { latitude: F64, step: F64 }
 
+// The path has a corner at the latitude of each of the points.
+pub spec fn passes_latitudes(path: [Point], points: [Point]) -> Bool {
+  every point in points {
+    point != point or any corner in path { corner.latitude == point.latitude }
+  }
+}
+
 // The points may run in either direction, and needn't repeat the first at the end. A ring that goes
 // around the globe encloses the smaller of its two sides.
 pub fn Ring.new(points: [Point]) -> Ring {
   require not points.is_empty()
+
+  claim passes_latitudes(result.path, points)
 
   path = unroll(points)
   if turns(path) == 0.0 { return enclose(path, none) }
@@ -123,12 +132,21 @@ fn turns(path: [Point]) -> F64 {
 
 // Closes the ring, and moves each point by whole turns so that each edge goes the short way around.
 fn unroll(points: [Point]) -> List<Point> {
+  claim passes_latitudes(result, points)
+
   var corners = copy points
   corners.dedup()
+  prove passes_latitudes(corners, points)
   if corners.size > 1 and corners[0] == corners[corners.size - 1] { _ = corners.pop() }
 
+  prove passes_latitudes(corners, points)
   var path: List<Point> = [corners[0]], shift = 0.0
   for index in 0..corners.size {
+    invariant path.size == index + 1
+    invariant every at in 0..min(index + 1, corners.size) {
+      identical(path[at].latitude, corners[at].latitude)
+    }
+
     (before, start) = (corners[(index - 1).floor_mod(corners.size)], corners[index])
     (end, after) = (corners[(index + 1) % corners.size], corners[(index + 2) % corners.size])
     step = end.longitude - start.longitude
