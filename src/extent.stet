@@ -3,8 +3,10 @@
 // antimeridian and the real poles are places like any other.
 import vectors { vec3 }
 import extra/space
-import ./bounds { Bounds }
-import ./region { Region }
+import ./bounds { Bounds, polygon_lies_between }
+import ./polygon { Polygon }
+import ./region { Region, centroid_of_mass, total_mass }
+import ./ring { Ring }
 import ./sphere { Point, rotation_to_pole }
 
 // These are degrees of arc. A direction's reach is the largest component that way of any point's
@@ -15,6 +17,30 @@ fn Reach.uniform(distance: F64) -> Reach {
   Reach { farthest: distance, north: distance, east: distance, south: distance, west: distance }
 }
 
+fn Reach.union(self, other: Reach) -> Reach {
+  Reach {
+    farthest: max(@farthest, other.farthest),
+    north: max(@north, other.north),
+    east: max(@east, other.east),
+    south: max(@south, other.south),
+    west: max(@west, other.west),
+  }
+}
+
+pub spec fn falls_short(reach: Reach, other: Reach) -> Bool {
+  reach.farthest < other.farthest
+    or reach.north < other.north
+    or reach.east < other.east
+    or reach.south < other.south
+    or reach.west < other.west
+}
+
+// The reach goes as far as each of the polygon's rings does, in every direction.
+pub spec fn takes_in(reach: Reach, rotation: space.Quat<F64>, polygon: Polygon) -> Bool {
+  not falls_short(reach, ring_reach(rotation, polygon.outer))
+    and every hole in polygon.holes { not falls_short(reach, ring_reach(rotation, hole)) }
+}
+
 pub data Extent {
   bounds: Bounds,
   center: Point,  // the centroid, or the middle of the bounds if there's none
@@ -23,13 +49,42 @@ pub data Extent {
 }
 
 pub fn measure(region: Region) -> Extent {
+  // Every polygon is measured: for the centroid, for the latitudes and for the reach.
+  claim if centroid_of_mass(total_mass(region.polygons)) is some(centroid) {
+    result.has_centroid and identical(result.center, centroid)
+  } else {
+    not result.has_centroid
+  }
+
+  claim every polygon in region.polygons {
+    polygon_lies_between(polygon, result.bounds.south, result.bounds.north)
+  }
+
+  claim if holds_antipode(region, result.center) {
+    result.reach == Reach.uniform(180.0)
+  } else {
+    every polygon in region.polygons {
+      takes_in(result.reach, rotation_to_pole(result.center), polygon)
+    }
+  }
+
   bounds = Bounds.of(region)
   centroid = region.centroid()
   center = centroid else bounds.middle()
   Extent { bounds, center, has_centroid: centroid is not none, reach: reach_from(center, region) }
 }
 
+pub spec fn holds_antipode(region: Region, center: Point) -> Bool {
+  any polygon in region.polygons { polygon.contains(center.antipode()) }
+}
+
 fn reach_from(center: Point, region: Region) -> Reach {
+  claim if holds_antipode(region, center) {
+    result == Reach.uniform(180.0)
+  } else {
+    every polygon in region.polygons { takes_in(result, rotation_to_pole(center), polygon) }
+  }
+
   // The farthest points are on the edges, unless the far side of the globe is inside the region.
   if region.polygons.any(polygon => polygon.contains(center.antipode())) {
     return Reach.uniform(180.0)
@@ -37,22 +92,46 @@ fn reach_from(center: Point, region: Region) -> Reach {
 
   rotation = rotation_to_pole(center)
   var reach = Reach.uniform(0.0)
-  for polygon in region.polygons {
-    for ring in [polygon.outer] + polygon.holes {
-      ring.for_each_point(point => {
-        rotated = rotation.rotate(point.to_vector())
-        distance = space.angle_between(rotated, vec3(0.0, 0.0, 1.0)).to_degrees()
-        offset = rotated.xy().normalize_or_zero() * distance
-        reach = Reach {
-          farthest: max(reach.farthest, distance),
-          north: max(reach.north, -offset.x),
-          east: max(reach.east, offset.y),
-          south: max(reach.south, offset.x),
-          west: max(reach.west, -offset.y),
-        }
-      })
-    }
+  for at, polygon in region.polygons {
+    invariant every done in region.polygons[..at] { takes_in(reach, rotation, done) }
+
+    reach = reach.union(polygon_reach(rotation, polygon))
   }
+
+  reach
+}
+
+fn polygon_reach(rotation: space.Quat<F64>, polygon: Polygon) -> Reach {
+  claim takes_in(result, rotation, polygon)
+
+  var reach = ring_reach(rotation, polygon.outer)
+  for at, hole in polygon.holes {
+    invariant not falls_short(reach, ring_reach(rotation, polygon.outer))
+    invariant every done in polygon.holes[..at] {
+      not falls_short(reach, ring_reach(rotation, done))
+    }
+
+    reach = reach.union(ring_reach(rotation, hole))
+  }
+
+  reach
+}
+
+// The rotation takes the center to the pole.
+pub fn ring_reach(rotation: space.Quat<F64>, ring: Ring) -> Reach {
+  var reach = Reach.uniform(0.0)
+  ring.for_each_point(point => {
+    rotated = rotation.rotate(point.to_vector())
+    distance = space.angle_between(rotated, vec3(0.0, 0.0, 1.0)).to_degrees()
+    offset = rotated.xy().normalize_or_zero() * distance
+    reach = reach.union(Reach {
+      farthest: distance,
+      north: -offset.x,
+      east: offset.y,
+      south: offset.x,
+      west: -offset.y,
+    })
+  })
 
   reach
 }

@@ -66,9 +66,22 @@ fn orient_belt(edit outer: Ring, edit holes: List<Ring>) {
   hole = hole.around(pole)
 }
 
+pub spec fn less_holes(mass: Mass, holes: [Ring]) -> Mass {
+  last = holes.last() else return mass
+  less_holes(mass, holes[..holes.size - 1]).plus(last.mass.times(-1.0))
+}
+
 pub fn Polygon.mass(self) -> Mass {
+  // Every hole counts against it, once.
+  claim identical(result, less_holes(@outer.mass, @holes))
+
   var total = @outer.mass
-  for hole in @holes { total = total.plus(hole.mass.times(-1.0)) }
+  for at, hole in @holes {
+    invariant identical(total, less_holes(@outer.mass, @holes[..at]))
+
+    total = total.plus(hole.mass.times(-1.0))
+  }
+
   total
 }
 

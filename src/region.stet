@@ -1,6 +1,6 @@
 // All of the analyst's polygons, taken together.
 import ./outline { Outline, Refusal, is_degenerate, whole_input }
-import ./polygon { Polygon, is_made_from }
+import ./polygon { Polygon, is_made_from, less_holes }
 import ./ring { Mass }
 import ./sphere { Point }
 
@@ -29,11 +29,27 @@ pub fn Region.new(outlines: [Outline]) -> Region {
   Region { polygons }
 }
 
+pub spec fn total_mass(polygons: [Polygon]) -> Mass {
+  last = polygons.last() else return Mass {}
+  total_mass(polygons[..polygons.size - 1]).plus(less_holes(last.outer.mass, last.holes))
+}
+
 // Returns none if the region is balanced about the globe's center, as the tropics are.
 pub fn Region.centroid(self) -> Point? {
-  var mass = Mass {}
-  for polygon in @polygons { mass = mass.plus(polygon.mass()) }
+  // Every polygon and every hole counts, once.
+  claim identical(result, centroid_of_mass(total_mass(@polygons)))
 
+  var mass = Mass {}
+  for at, polygon in @polygons {
+    invariant identical(mass, total_mass(@polygons[..at]))
+
+    mass = mass.plus(polygon.mass())
+  }
+
+  centroid_of_mass(mass)
+}
+
+pub fn centroid_of_mass(mass: Mass) -> Point? {
   noise = least_imbalance * mass.area
   if mass.moment.length() <= noise { return none }
   if mass.moment.xy().length() <= noise {
