@@ -1,7 +1,10 @@
 // The recommended projection, and its parameters for PROJ. Each one is equal-area.
 import ./bounds { Bounds }
 import ./extent { Extent }
-import ./ranking { Family, Ranking, Scores }
+import ./kinds {
+  is_along_equator, is_at_middle_latitudes, is_at_pole, is_round, is_stretched_east_to_west,
+}
+import ./ranking { Family, Ranking, Scores, winner }
 import ./scoring
 import ./sphere { Point }
 
@@ -57,11 +60,24 @@ pub type Recommendation {
 }
   claim @projection.family() == @ranking.candidates[0].family
 
-pub fn recommend(extent: Extent) -> Recommendation { choose(extent, scoring.score(extent)) }
+pub fn recommend(extent: Extent) -> Recommendation {
+  claim if is_at_pole(extent.bounds) or is_round(extent) { result.projection is :lambert_azimuthal }
+  claim if is_stretched_east_to_west(extent) and is_at_middle_latitudes(extent.bounds) {
+    result.projection is :albers(_)
+  }
+
+  claim if is_stretched_east_to_west(extent) and is_along_equator(extent.bounds) {
+    result.projection is :cylinder(_)
+  }
+
+  choose(extent, scoring.score(extent))
+}
 
 fn choose(extent: Extent, scores: Scores) -> Recommendation {
   // No family that's passed over has a better score.
   claim every family: Family { scores.of(family) <= scores.of(result.projection.family()) }
+  claim result.projection.family() == winner(scores)
+  claim if result.projection is :transverse { scoring.best_aspect(extent) == :transverse }
 
   ranking = Ranking(scores)
   bounds = extent.bounds

@@ -13,6 +13,12 @@ pub fn Scores.of(self, family: Family) -> Score {
   }
 }
 
+// The family with the best score. A tie goes to azimuthal, and then to conic.
+pub spec fn winner(scores: Scores) -> Family {
+  if scores.azimuthal >= max(scores.conic, scores.cylindrical) { return :azimuthal }
+  if scores.conic >= scores.cylindrical { :conic } else { :cylindrical }
+}
+
 pub type Ranking { pub readonly candidates: List<Candidate> }
   claim @candidates.size == 3
   claim every family: Family {
@@ -23,6 +29,7 @@ pub type Ranking { pub readonly candidates: List<Candidate> }
 // Families with the same score stay in the order that they're declared in.
 pub fn Ranking.new(scores: Scores) -> Ranking {
   claim every candidate in result.candidates { candidate.score == scores.of(candidate.family) }
+  claim result.candidates[0].family == winner(scores)
 
   var candidates = Family.all.map(family => Candidate { family, score: scores.of(family) })
   candidates.sort_by(candidate => -candidate.score)
