@@ -2,7 +2,7 @@
 import ./longitudes { Span }
 import ./polygon { Polygon }
 import ./region { Region }
-import ./sphere { Point, wrap_longitude }
+import ./sphere { Point, Pole, wrap_longitude }
 
 pub data Bounds { longitudes: Span, south: F64, north: F64 }
 
@@ -11,45 +11,82 @@ pub spec fn lies_between(path: [Point], south: F64, north: F64) -> Bool {
   every point in path { not point.latitude < south and not point.latitude > north }
 }
 
+// Its ring goes around the pole, and no hole does.
+pub spec fn surrounds(polygon: Polygon, pole: Pole) -> Bool {
+  polygon.outer.pole == pole and every hole in polygon.holes { hole.pole is none }
+}
+
 pub spec fn polygon_lies_between(polygon: Polygon, south: F64, north: F64) -> Bool {
   lies_between(polygon.outer.path, south, north)
     and every hole in polygon.holes { lies_between(hole.path, south, north) }
+    and not (surrounds(polygon, :north) and north < 90.0)
+    and not (surrounds(polygon, :south) and south > -90.0)
+}
+
+spec fn has_corner_at(path: [Point], latitude: F64) -> Bool {
+  any point in path { identical(point.latitude, latitude) }
+}
+
+// It has a corner at the latitude, or surrounds the pole that's there.
+pub spec fn touches(polygon: Polygon, latitude: F64) -> Bool {
+  has_corner_at(polygon.outer.path, latitude)
+    or any hole in polygon.holes { has_corner_at(hole.path, latitude) }
+    or (surrounds(polygon, :north) and latitude == 90.0)
+    or (surrounds(polygon, :south) and latitude == -90.0)
 }
 
 pub fn Bounds.of(region: Region) -> Bounds {
+  // The latitudes hold every polygon, and are no wider than that takes.
   claim every polygon in region.polygons {
     polygon_lies_between(polygon, result.south, result.north)
   }
 
+  claim result.south == 90.0 or any polygon in region.polygons { touches(polygon, result.south) }
+  claim result.north == -90.0 or any polygon in region.polygons { touches(polygon, result.north) }
+
   var south = 90.0, north = -90.0
   for at, polygon in region.polygons {
     invariant every done in region.polygons[..at] { polygon_lies_between(done, south, north) }
+    invariant south == 90.0 or any done in region.polygons[..at] { touches(done, south) }
+    invariant north == -90.0 or any done in region.polygons[..at] { touches(done, north) }
 
-    widen(edit south, edit north, polygon.outer.path)
-
-    // A belt's hole is one of its edges, so holes count too.
-    for index, hole in polygon.holes {
-      invariant every done in region.polygons[..at] { polygon_lies_between(done, south, north) }
-      invariant lies_between(polygon.outer.path, south, north)
-      invariant every done in polygon.holes[..index] { lies_between(done.path, south, north) }
-
-      widen(edit south, edit north, hole.path)
-    }
-
-    if polygon.pole() is some(pole) {
-      south = min(south, pole.latitude)
-      north = max(north, pole.latitude)
-    }
+    (low, high) = latitudes_of(polygon)
+    south = min(south, low)
+    north = max(north, high)
   }
 
   spans = region.polygons.map(polygon => polygon.outer.longitudes())
   Bounds { longitudes: longitudes.cover(spans), south, north }
 }
 
+fn latitudes_of(polygon: Polygon) -> (F64, F64) {
+  claim polygon_lies_between(polygon, result.0, result.1)
+  claim result.0 == 90.0 or touches(polygon, result.0)
+  claim result.1 == -90.0 or touches(polygon, result.1)
+
+  var south = 90.0, north = -90.0
+  widen(edit south, edit north, polygon.outer.path)
+
+  // A belt's hole is one of its edges, so holes count too.
+  for at, hole in polygon.holes {
+    invariant lies_between(polygon.outer.path, south, north)
+    invariant every done in polygon.holes[..at] { lies_between(done.path, south, north) }
+    invariant south == 90.0 or touches(polygon, south)
+    invariant north == -90.0 or touches(polygon, north)
+
+    widen(edit south, edit north, hole.path)
+  }
+
+  pole = polygon.pole() else return (south, north)
+  (min(south, pole.latitude), max(north, pole.latitude))
+}
+
 fn widen(edit south: F64, edit north: F64, path: [Point]) {
   claim lies_between(path, south, north)
   claim south.is_nan() or south <= old south
   claim north.is_nan() or north >= old north
+  claim identical(south, old south) or has_corner_at(path, south)
+  claim identical(north, old north) or has_corner_at(path, north)
 
   for point in path {
     south = min(south, point.latitude)

@@ -4,6 +4,7 @@
 import vectors { vec3 }
 import extra/space
 import ./bounds { Bounds, polygon_lies_between }
+import ./kinds { is_at_pole, is_polar_region }
 import ./polygon { Polygon }
 import ./region { Region, centroid_of_mass, total_mass }
 import ./ring { Ring }
@@ -66,6 +67,11 @@ pub fn measure(region: Region) -> Extent {
     every polygon in region.polygons {
       takes_in(result.reach, rotation_to_pole(result.center), polygon)
     }
+  }
+
+  // A pole isn't missed, whichever polygon it's in.
+  claim if is_polar_region(region, :north) or is_polar_region(region, :south) {
+    is_at_pole(result.bounds)
   }
 
   bounds = Bounds.of(region)

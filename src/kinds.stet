@@ -1,7 +1,26 @@
 // The kinds of region that the rules speak of, for claims. They have numbers of their own, and use
 // none of the scoring code, so that a slip there can't change them too.
-import ./bounds { Bounds }
+import ./bounds { Bounds, surrounds }
 import ./extent { Extent }
+import ./region { Region }
+import ./ring { Ring }
+import ./sphere { Pole }
+
+// A polygon surrounds the pole or has a corner there, and all stay on that side of the equator.
+pub spec fn is_polar_region(region: Region, pole: Pole) -> Bool {
+  any polygon in region.polygons {
+    surrounds(polygon, pole) or any point in polygon.outer.path { point.latitude == pole.latitude }
+  }
+    and every polygon in region.polygons {
+      is_on_side(polygon.outer, pole) and every hole in polygon.holes { is_on_side(hole, pole) }
+    }
+}
+
+spec fn is_on_side(ring: Ring, pole: Pole) -> Bool {
+  (ring.pole is none or ring.pole == pole) and every point in ring.path {
+    if pole == :north { 0.0 <= point.latitude <= 90.0 } else { -90.0 <= point.latitude <= 0.0 }
+  }
+}
 
 // It reaches a pole, and stays on that side of the equator.
 pub spec fn is_at_pole(bounds: Bounds) -> Bool {

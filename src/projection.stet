@@ -1,12 +1,14 @@
 // The recommended projection, and its parameters for PROJ. Each one is equal-area.
 import ./bounds { Bounds }
-import ./extent { Extent }
+import ./extent { Extent, measure }
 import ./kinds {
-  is_along_equator, is_at_middle_latitudes, is_at_pole, is_round, is_stretched_east_to_west,
+  is_along_equator, is_at_middle_latitudes, is_at_pole, is_polar_region, is_round,
+  is_stretched_east_to_west,
 }
 import ./ranking { Family, Ranking, Scores, winner }
+import ./region { Region }
 import ./scoring
-import ./sphere { Point }
+import ./sphere { Point, Pole }
 
 // A number as it's printed. Four places of a degree are about 11 meters.
 pub type Rounded = Decimal(4)
@@ -71,6 +73,13 @@ pub fn recommend(extent: Extent) -> Recommendation {
   }
 
   choose(extent, scoring.score(extent))
+}
+
+// A region that has a pole in it, and stays on that side of the equator, is always azimuthal.
+pub proof fn polar_region_is_azimuthal(region: Region, pole: Pole) {
+  require is_polar_region(region, pole)
+
+  claim if measure(region) returns extent { recommend(extent).projection is :lambert_azimuthal }
 }
 
 fn choose(extent: Extent, scores: Scores) -> Recommendation {

@@ -1,4 +1,3 @@
-import ./extent { measure }
 import ./shapes { AnyLongitude, at, box, circle, parallel, region_of }
 
 fn recommend_for(rings: [List<Point>]) -> Recommendation { recommend(measure(region_of(rings))) }
