@@ -1,3 +1,5 @@
+import random
+
 const triangle = "[[0,0],[4,0],[0,3],[0,0]]"
 
 fn polygon(rings: Str) -> Text { `{"type":"Polygon","coordinates":[` + rings + "]}" }
@@ -14,6 +16,10 @@ fn collection(features: [Text]) -> Text {
   `{"type":"FeatureCollection","features":[` + features.join(",") + "]}"
 }
 
+fn geometries(members: [Text]) -> Text {
+  `{"type":"GeometryCollection","geometries":[` + members.join(",") + "]}"
+}
+
 fn refusal(source: Str) -> Text {
   _ = read(source) catch e { return e.message() }
   "accepted"
@@ -28,7 +34,7 @@ test "a polygon's first ring is its outside, and the rest are holes" {
 
 test "each polygon is named after its feature" {
   source = collection([
-    feature(`"properties":{"name":"Fiji"},"id":3,`, multipolygon("[{triangle}],[]")),
+    feature(`"properties":{"NAME":"FIJI","name":"Fiji"},"id":3,`, multipolygon("[{triangle}],[]")),
     feature(`"properties":{"NAME":"Chad"},`, polygon(triangle)),
     feature(`"properties":null,"id":17,`, polygon(triangle)),
     feature("", `{"type":"GeometryCollection","geometries":[` + polygon(triangle) + "]}"),
@@ -48,6 +54,77 @@ type Count = Int where 1 <= it <= 4
 test "every polygon is read, even an empty one" (counts: List<Count>) {
   features = counts.map(count => feature("", multipolygon(List.filled(count, "[]").join(","))))
   expect read(collection(features)).size == counts.sum()
+}
+
+// Returns a polygon's rings as JSON, and adds them to those that have been written.
+fn random_rings(edit rng: random.Rng, edit written: List<List<List<Point>>>) -> Text {
+  rings = List.filled_by(1 + rng.below(4), _ => List.filled_by(rng.below(5), _ => {
+    Point { longitude: F64(rng.below(721) - 360), latitude: F64(rng.below(181) - 90) }
+  }))
+
+  written.push(rings)
+  rings.map(ring => "[{ring.map(at => "[{at.longitude},{at.latitude}]").join(",")}]").join(",")
+}
+
+fn random_geometry(
+  edit rng: random.Rng,
+  edit written: List<List<List<Point>>>,
+  depth: Int,
+) -> Text {
+  kind = rng.below(if depth < 3 { 3 } else { 2 })
+  if kind == 0 { return polygon(random_rings(edit rng, edit written)) }
+
+  count = 1 + rng.below(3)
+  if kind == 1 {
+    multipolygon(List.filled_by(count, _ => "[{random_rings(edit rng, edit written)}]").join(","))
+  } else {
+    geometries(List.filled_by(count, _ => random_geometry(edit rng, edit written, depth + 1)))
+  }
+}
+
+test "however they're nested, all the rings are read, and no two polygons share a name" (
+  seed: u64,
+) {
+  var rng = random.new(seed), written = List<List<List<Point>>>()
+  features = List.filled_by(1 + rng.below(3), _ => {
+    feature(`"id":"twin",`, random_geometry(edit rng, edit written, 0))
+  })
+
+  found = read(collection(features))
+  expect found.map(outline => [outline.outer] + outline.holes) == written
+  expect Set.of(found.map(outline => outline.name)).size == found.size
+}
+
+test "a part that can't be read isn't skipped for the sound ones around it" {
+  sound = polygon(triangle)
+  unsound = each(
+    "null",
+    `{"type":"LineString","coordinates":` + triangle + "}",
+    `{"type":"Polygon"}`,
+    polygon("{triangle},null"),
+    multipolygon("[{triangle}],7"),
+    multipolygon(""),
+    geometries([]),
+  )
+
+  expect refusal(collection([feature("", sound), feature("", unsound), feature("", sound)]))
+    .contains("feature 2 ")
+  expect refusal(geometries([sound, unsound, sound])).contains("geometry 2 of the input ")
+}
+
+test "a polygon can't be hidden by a repeated key or a second document" {
+  repeated = `{"type":"Polygon","coordinates":[[]],"coordinates":[` + triangle + "]}"
+  source = each(repeated, polygon(triangle) + "\n" + polygon(triangle))
+  expect read(source) fails Refusal { problem: :malformed(_), .. }
+}
+
+test "the range of coordinates has the same limits on both sides" {
+  sign = each("", "-")
+  expect read(polygon("[[{sign}360,{sign}90]]")) succeeds
+  expect read(polygon(each("[[{sign}360.001,0]]", "[[0,{sign}90.001]]"))) fails Refusal {
+    problem: :out_of_range(_, _),
+    ..,
+  }
 }
 
 test "what isn't a polygon is refused by name" {

@@ -60,6 +60,25 @@ test "a degenerate polygon is refused by name, and nothing is recommended" with 
   })
 }
 
+test "each other refusal says what it's about, and why" with scenarios {
+  (input, message) = each(
+    (`{"type":"FeatureCollection","features":[]}`, "the input has no polygons"),
+    (
+      multipolygon_json(["[[[0,0],[4,0],[0,3]]]", "[[[0,0],[1,1],[2,2]]]"]),
+      "polygon 2 of the input encloses no area",
+    ),
+    (
+      multipolygon_json(["[[[0,0],[4,0],[0,4],[4,4]]]"]),
+      "polygon 1 of the input crosses itself, or has a hole that isn't inside it",
+    ),
+  )
+
+  with_tool(() => {
+    expect run_command("", input: input)
+      == CommandResult { exit_code: 1, stderr: "choose-projection: {message}\n" }
+  })
+}
+
 test "a missing file or a wrong option exits with 2" with scenarios {
   with_tool(() => {
     expect run_command("x") == CommandResult {
