@@ -1,4 +1,4 @@
-import ./shapes { AnyLongitude, at, box, circle, parallel, region_of, with_hole }
+import ./shapes { AnyLongitude, at, box, circle, parallel, region_of, with_hole, with_holes }
 
 test "a region that was split at the antimeridian is bounded in one piece" {
   bounds = Bounds.of(region_of([box(-180.0, 62.0, -165.0, 70.0), box(175.0, 60.0, 180.0, 68.0)]))
@@ -16,6 +16,31 @@ test "a region that surrounds a pole is bounded by it" {
 test "a belt lies between its ring and its hole" {
   expect Bounds.of(with_hole(parallel(40.0), parallel(60.0)))
     == Bounds { longitudes: longitudes.whole_globe, south: 40.0, north: 60.0 }
+}
+
+test "a lake doesn't take the pole out of a cap, or put it back in a belt" {
+  (lake, rim) = (box(10.0, 45.0, 20.0, 50.0), circle(at(0.0, 90.0), 30.0))
+  expect Bounds.of(with_hole(parallel(40.0), lake)).north == 90.0
+
+  // The belt's ring is nearer the pole than its hole in the last two.
+  (outer, holes) = each(
+    (parallel(40.0), [lake, rim]),
+    (parallel(40.0), [rim, lake]),
+    (rim, [lake, parallel(40.0)]),
+    (rim, [parallel(40.0), lake]),
+  )
+
+  bounds = Bounds.of(with_holes(outer, holes))
+  expect bounds.south == 40.0 and bounds.north.is_near(60.0, 1e-9)
+}
+
+test "a region circles the globe if it leaves no gap, however narrow" {
+  west = F64(each(1..20)) / 10.0 - 100.0
+  thirds = List.filled_by(3, third => west + 120.0 * F64(third))
+  for gap in [0.0, 0.0001] {
+    bounds = Bounds.of(region_of(thirds.map(start => box(start, 0.0, start + 120.0 - gap, 1.0))))
+    expect bounds.circles_globe() == (gap == 0.0)
+  }
 }
 
 type Width = Int where 1 <= it <= 179

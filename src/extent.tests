@@ -82,3 +82,11 @@ test "the antipode may be in any polygon, but a hole takes it out" {
   reach = reach_from(at(0.0, 0.0), with_holes(far, each(holes, holes.reversed())))
   expect reach.is_near(Reach.uniform(177.0), 0.01)
 }
+
+test "the middle of a balanced region's bounds needn't be at 0° 0°" {
+  // The boxes are opposite each other, and the speck is too small to tip the balance.
+  speck = box(100.0, 59.9999, 100.0001, 60.0)
+  region = region_of([box(10.0, 20.0, 30.0, 40.0), box(190.0, -40.0, 210.0, -20.0), speck])
+  extent = measure(region)
+  expect not extent.has_centroid and extent.center == at(110.0, 10.0)
+}

@@ -26,7 +26,9 @@ test "a large stray hole is refused, even between two of the sampled meridians" 
   // The polygon is a thin L, and the meridians nearest the hole are 10.625 and 11.875.
   foot: List<Point> = [at(0.0, 0.0), at(40.0, 0.0), at(40.0, 0.2), at(0.2, 0.2)]
   outer = foot + [at(0.2, 30.0), at(0.0, 30.0)]
-  expect with_hole(outer, box(10.7, 20.0, 11.8, 23.0)) fails Refusal { problem: :tangled, .. }
+  stray = box(10.7, 20.0, 11.8, each(23.0, 20.5))  // 22% or 4% of the area
+  holes: List<List<Point>> = [box(1.0, 0.05, 1.1, 0.1), stray]
+  expect with_holes(outer, holes[each(0, 1)..]) fails Refusal { problem: :tangled, .. }
 }
 
 test "a hole may lie between its ring and the pole, or touch its ring" {
@@ -47,4 +49,23 @@ test "a hole may be on the other side of the antimeridian" {
 test "a tiny loop in a coastline is let through" {
   coast: List<Point> = [at(0.0, 0.0), at(5.2, 0.0), at(5.2, -0.1), at(5.1, -0.1), at(5.1, 0.1)]
   expect region_of([coast + [at(10.0, 0.1), at(10.0, 10.0), at(0.0, 10.0)]]).polygons.size == 1
+}
+
+test "up to 1% of a polygon may be tangled, wherever that is" {
+  // The hole sticks out of the box along just one of the sampled meridians.
+  west = F64(each(0..32))
+  (outer, hole_to) = (box(0.0, 0.0, 32.0, 10.0), each(12.9, 13.4))
+  hole = box(west + 0.45, 5.0, west + 0.55, hole_to)
+  if hole_to < 13.0 {
+    expect with_hole(outer, hole) succeeds
+  } else {
+    expect with_hole(outer, hole) fails Refusal { problem: :tangled, .. }
+  }
+}
+
+test "a cap contains its own side and its pole, in whichever direction it's written" {
+  side = each(1.0, -1.0)
+  cap = region_of([each(parallel(side * 60.0), parallel(side * 60.0).reversed())]).polygons[0]
+  expect cap.contains(at(10.0, side * 70.0)) and cap.contains(at(10.0, side * 90.0))
+  expect not cap.contains(at(10.0, side * 50.0)) and not cap.contains(at(10.0, side * -90.0))
 }

@@ -89,3 +89,11 @@ test "a cap's centroid is its pole, and the tropics have none" {
   expect region_of([parallel(-60.0)]).centroid() == at(0.0, -90.0)
   expect region_of([box(-180.0, -23.0, 180.0, 23.0)]).centroid() is none
 }
+
+test "a region that's only nearly balanced has a centroid" {
+  expect region_of([box(-180.0, -23.0, 180.0, 23.001)]).centroid() == at(0.0, 90.0)
+}
+
+test "a polygon that's a centimeter wide has an area" {
+  expect region_of([box(10.0, 50.0, 10.0000002, 50.0000001)]) succeeds
+}

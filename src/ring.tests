@@ -65,3 +65,22 @@ test "a plot that's a meter wide keeps its centroid" {
   ring = Ring([at(151.2, -33.8), at(151.20003, -33.8), at(151.2, -33.80003)])
   expect distance(ring.centroid(), at(151.20001, -33.80001)) < 1e-9
 }
+
+test "a box is the same in whichever turn of the globe its sides are written" {
+  (west, east) = (each(-10.0, 350.0), each(10.0, -350.0))
+  ring = Ring([at(west, -5.0), at(east, -5.0), at(east, 5.0), at(west, 5.0)])
+  expect ring.longitudes().width() == 20.0 and distance(ring.centroid(), at(0.0, 0.0)) < 1e-9
+}
+
+test "a box around the world may repeat any of its corners" {
+  var corners = box(-180.0, -10.0, 180.0, 10.0)
+  repeated = each(0..5)
+  corners.insert(repeated, corners[repeated])
+  expect Ring(corners).mass.area.is_near(2.0 * (tau - cap_area(80.0)), 1e-9)
+}
+
+test "a coast that follows the antimeridian on one side only still goes around its pole" {
+  coast: List<Point> =
+    [at(-180.0, -70.0), at(-60.0, -75.0), at(60.0, -75.0)] + [at(180.0, -75.0), at(180.0, -70.0)]
+  expect Ring(each(coast, coast.reversed())).pole == :south
+}
