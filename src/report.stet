@@ -96,4 +96,5 @@ fn distance(degrees: F64) -> Text {
 
 expect place(Point { longitude: 190.25, latitude: -0.00004 }) == "0° 169.75°W"
 expect place(Point { longitude: -180.0, latitude: -12.34567 }) == "12.3457°S 180°"
+expect distance(0.0899) == "9996 m" and distance(0.09) == "10 km"
 expect distance(0.01) == "1112 m" and distance(90.0) == "10008 km"

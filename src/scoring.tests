@@ -111,3 +111,25 @@ test "a transverse cylinder is only considered within 90 degrees of longitude of
   island = box(side * edge, 88.0, side * (edge - 0.1), 88.1)
   expect pick(region_of([box(-1.0, 20.0, 1.0, 85.0), island])) == family
 }
+
+// Returns a band that starts on the antimeridian.
+fn band(south: F64, north: F64, width: F64) -> Region {
+  thirds = [(-180.0, -60.0), (-60.0, 60.0), (60.0, width - 180.0)]
+  region_of(thirds.map(((west, east)) => box(west, south, east, north)))
+}
+
+test "a band is polar from 359 degrees of longitude, and from 15 of latitude" {
+  expect pick(band(10.0, 20.0, 359.0)) == :azimuthal
+  expect pick(band(10.0, 20.0, 358.99)) == :conic
+  expect pick(band(9.99, 20.0, 359.0)) == :cylindrical
+}
+
+test "a narrow region is only polar if it touches the pole" {
+  side = each(1.0, -1.0)
+  expect pick(region_of([box(10.0, side * 5.0, 12.0, side * 90.0)])) == :azimuthal
+  expect pick(region_of([box(10.0, side * 5.0, 12.0, side * 89.99)])) == :cylindrical
+}
+
+test "a near miss doesn't tie" {
+  expect score(measure(region_of([box(0.0, 9.999999, 60.0, 20.0)]))).conic == 99
+}
