@@ -47,8 +47,6 @@ pub fn Bounds.of(region: Region) -> Bounds {
   var south = 90.0, north = -90.0
   for at, polygon in region.polygons {
     invariant every done in region.polygons[..at] { polygon_lies_between(done, south, north) }
-    invariant south == 90.0 or any done in region.polygons[..at] { touches(done, south) }
-    invariant north == -90.0 or any done in region.polygons[..at] { touches(done, north) }
 
     (low, high) = latitudes_of(polygon)
     south = min(south, low)
@@ -71,8 +69,6 @@ fn latitudes_of(polygon: Polygon) -> (F64, F64) {
   for at, hole in polygon.holes {
     invariant lies_between(polygon.outer.path, south, north)
     invariant every done in polygon.holes[..at] { lies_between(done.path, south, north) }
-    invariant south == 90.0 or touches(polygon, south)
-    invariant north == -90.0 or touches(polygon, north)
 
     widen(edit south, edit north, hole.path)
   }

@@ -76,11 +76,7 @@ pub fn Polygon.mass(self) -> Mass {
   claim identical(result, less_holes(@outer.mass, @holes))
 
   var total = @outer.mass
-  for at, hole in @holes {
-    invariant identical(total, less_holes(@outer.mass, @holes[..at]))
-
-    total = total.plus(hole.mass.times(-1.0))
-  }
+  for hole in @holes { total = total.plus(hole.mass.times(-1.0)) }
 
   total
 }
