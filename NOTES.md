@@ -6,6 +6,7 @@
 - **What does a region that's stretched north to south get?** The spec doesn't say. It gets a cylindrical projection in the transverse aspect. No oblique cone or cylinder is offered, so a diagonal region usually gets an azimuthal one.
 - **Is a belt all the way around the globe at middle latitudes conic?** It's stretched east to west, but a cone would split it, so it gets an azimuthal projection.
 - **When are two points distinct?** When their coordinates differ. So `[180, 66]` and `[-180, 66]` are two points, as are two longitudes at a pole, which lets a polar cap be written as a box.
+- **Can a hole take the pole out of a ring that's written through it?** GeoJSON doesn't let a hole share an edge with its ring, so the command doesn't look for that. If a polar cap is written as a box, whether as the ring or as the hole, the hole counts toward the centroid, but the latitudes still reach the pole. So a belt along the equator that's written that way can get an azimuthal projection. A belt that's written as one box, or as two rings around the globe, is measured properly.
 
 ## Rules that must always hold
 1. My list of candidates has each of the three families exactly once, in order of score, with the recommended one first.
@@ -30,7 +31,7 @@ Geometry:
 - An edge from -180 to 180 goes all the way around if the ring runs along the antimeridian to it and back from it, as in a box around the world. Otherwise it has no length.
 - A ring around the globe encloses its smaller side. With a hole that also goes around, it encloses the belt between the two.
 - Where polygons overlap, the overlap counts toward the centroid once for each.
-- The reach in a direction is how far the region extends that way on an azimuthal equidistant map about the centroid. If the region holds the centroid's antipode, every reach is half the globe.
+- The reach in a direction is how far the region extends that way on an azimuthal equidistant map about the centroid. It's measured at the corners, and at least every half degree along each edge. If the region holds the centroid's antipode, every reach is half the globe.
 - A region that's balanced about the globe's center has no centroid, and is measured from the middle of its bounds.
 
 Choosing:
