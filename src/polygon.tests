@@ -69,3 +69,8 @@ test "a cap contains its own side and its pole, in whichever direction it's writ
   expect cap.contains(at(10.0, side * 70.0)) and cap.contains(at(10.0, side * 90.0))
   expect not cap.contains(at(10.0, side * 50.0)) and not cap.contains(at(10.0, side * -90.0))
 }
+
+test "a belt is accepted when its hole begins opposite its ring" {
+  outer: List<Point> = [at(-104.7, 40.0), at(135.3, 40.0), at(15.3, 40.0)]
+  expect with_hole(outer, [at(75.3, 60.0), at(-44.7, 60.0), at(-164.7, 60.0)]) succeeds
+}
