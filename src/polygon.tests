@@ -1,4 +1,4 @@
-import ./shapes { AnyLongitude, at, box, parallel, region_of, with_hole, with_holes }
+import ./shapes { AnyLongitude, as_written, at, box, parallel, region_of, with_hole, with_holes }
 
 test "a box whose corners are out of order is refused" (longitude: AnyLongitude) {
   [a, b, c, d, _] = box(F64(longitude), 40.0, F64(longitude) + 10.0, 50.0) else panic("five points")
@@ -73,4 +73,31 @@ test "a cap contains its own side and its pole, in whichever direction it's writ
 test "a belt is accepted when its hole begins opposite its ring" {
   outer: List<Point> = [at(-104.7, 40.0), at(135.3, 40.0), at(15.3, 40.0)]
   expect with_hole(outer, [at(75.3, 60.0), at(-44.7, 60.0), at(-164.7, 60.0)]) succeeds
+}
+
+type Tenths = Int where -1800 <= it <= 1800
+
+// Returns a ring around the globe, from a longitude that's given in tenths of a degree.
+fn parallel_from(tenths: Int, latitude: F64, heading: Int) -> List<Point> {
+  List.filled_by(3, third => at(as_written(F64(tenths + heading * 1200 * third) / 10.0), latitude))
+}
+
+test "wherever a belt's rings begin, each meridian crosses it once" (start: Tenths) {
+  for offset in [0, 1, 900, 1800] {
+    hole_start = (start + offset + 1800).floor_mod(3600) - 1800
+    for (heading, hole_heading) in [(1, 1), (1, -1), (-1, 1), (-1, -1)] {
+      outer = parallel_from(start, -10.0, heading)
+      hole = parallel_from(hole_start, 20.0, hole_heading)
+      belt = with_hole(outer, hole).polygons[0]
+
+      // Rounding matters most at a corner, and just to either side of one.
+      for corner in outer + hole {
+        for shift in [0.0, 3e-14, -3e-14, 360.0, -360.0] {
+          sections = belt.sections(corner.longitude + shift)
+          expect sections.filter(section => section.depth != 0.0)
+            == [Section { south: -10.0, north: 20.0, depth: 1.0 }]
+        }
+      }
+    }
+  }
 }
