@@ -1,8 +1,8 @@
 // Stretches of longitude, which may cross the antimeridian.
 import ./sphere { wrap_longitude }
 
-// A narrower gap than this is a rounding error between two spans that meet.
-const least_gap = 1e-9
+// Longitudes that are closer than this differ only by a rounding error.
+pub const least_gap = 1e-9
 
 // `east` is never less than `west`, so it may pass 180.
 pub data Span { west: F64, east: F64 }

@@ -2,7 +2,7 @@
 import math { tau }
 import vectors { Vec3, vec3 }
 import extra/space
-import ./longitudes { Span }
+import ./longitudes { Span, least_gap }
 import ./sphere { Point, Pole }
 
 // A long edge is measured in pieces of at most this many degrees.
@@ -10,7 +10,7 @@ const longest_piece = 0.5
 
 // An edge that spans no more longitude than this goes the way that it's written. The margin is for
 // rounding, since 357.6 - 177.6 comes out as a hair more than 180.
-const half_turn = 180.0 + 1e-9
+const half_turn = 180.0 + least_gap
 
 // An area on the unit sphere, and the integral of the position over that area, which points at its
 // centroid.
@@ -98,14 +98,17 @@ pub fn Ring.latitudes(self) -> (F64, F64) {
 
 // Returns the crossings of a meridian, in no particular order.
 pub fn Ring.crossings(self, longitude: F64) -> List<Crossing> {
+  // The two ends of a path around the globe are only a whole turn apart to within rounding, so a
+  // meridian right there could cross it twice or not at all. This one passes just to the west.
+  meridian = longitude - 3.0 * least_gap
   var found = List<Crossing>()
   for index in 1..@path.size {
     (start, end) = (@path[index - 1], @path[index])
-    start_lap = ((start.longitude - longitude) / 360.0).floor()
-    end_lap = ((end.longitude - longitude) / 360.0).floor()
+    start_lap = ((start.longitude - meridian) / 360.0).floor()
+    end_lap = ((end.longitude - meridian) / 360.0).floor()
     if start_lap == end_lap { continue }
 
-    crossed = longitude + 360.0 * max(start_lap, end_lap)
+    crossed = meridian + 360.0 * max(start_lap, end_lap)
     fraction = (crossed - start.longitude) / (end.longitude - start.longitude)
     latitude = start.toward(end, fraction).latitude
     found.push(Crossing { latitude, step: @direction * (start_lap - end_lap) })
