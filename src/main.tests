@@ -231,3 +231,12 @@ test "it agrees at the poles, on the antimeridian and where middle latitudes beg
   west = each(-180.0, 170.0, 91.0)
   expect_as_modeled([island(west, south, each(20, 89, 178), height, 3)], edit rng)
 }
+
+test "a belt along the equator is cylindrical when its 180 has a rounding error" {
+  east = 180.00000000000006
+  south_side: List<Point> = [at(-180.0, -20.0), at(east, -20.0)]
+  north_side = [east, 60.0, -60.0, -180.0].map(longitude => at(longitude, 20.0))
+  advice = advise(multipolygon([south_side + north_side]))
+  expect advice.starts_with("Recommended: cylindrical")
+  expect advice.contains("Latitudes: 20°S to 20°N\n")
+}
