@@ -139,6 +139,11 @@ fn multipolygon_json(polygons: [Text]) -> Text {
   `{"type":"MultiPolygon","coordinates":[` + polygons.join(",") + "]}"
 }
 
+// The first ring is the outside, and the rest are holes.
+fn polygon_json(rings: [List<Point>]) -> Text {
+  multipolygon_json(["[{rings.map(ring => ring_json(ring)).join(",")}]"])
+}
+
 // Each ring is a polygon of its own.
 fn multipolygon(rings: [List<Point>]) -> Text {
   multipolygon_json(rings.map(ring => "[{ring_json(ring)}]"))
@@ -239,4 +244,30 @@ test "a belt along the equator is cylindrical when its 180 has a rounding error"
   advice = advise(multipolygon([south_side + north_side]))
   expect advice.starts_with("Recommended: cylindrical")
   expect advice.contains("Latitudes: 20°S to 20°N\n")
+}
+
+// Moves each coordinate by up to a hundredth of a millimeter.
+fn with_rounding_errors(ring: [Point], edit rng: random.Rng) -> List<Point> {
+  errors = [0.0, 6e-14, -6e-14, 1e-10, -1e-10]
+  ring.map(
+    corner => at(
+      corner.longitude + errors[rng.below(errors.size)],
+      corner.latitude + errors[rng.below(errors.size)],
+    )
+  )
+}
+
+test "rounding errors don't change what's printed for a region at the map's edges" (seed: u64) {
+  var rng = random.new(seed)
+  west = [-180.0, 0.0, -30.0][rng.below(3)]
+  east = west + 360.0
+  (south, north) = (F64(10 * rng.below(8) - 90), F64(90 - 10 * rng.below(8)))
+  sides: List<Point> = [at(west, north), at(west, south), at(east, south), at(east, north)]
+  coast: List<Point> = [at(west + 240.0, north), at(west + 120.0, north)]
+  lakes = List.filled(rng.below(2), box(-10.0, -5.0, 10.0, 5.0))
+  for outer in [copy sides, sides + coast, box(-12.0, south, 12.0, north)] {
+    rings = [outer] + lakes
+    inexact = rings.map(ring => with_rounding_errors(ring, edit rng))
+    expect advise(polygon_json(inexact)) == advise(polygon_json(rings))
+  }
 }
