@@ -19,6 +19,7 @@
 ## Other rules
 Reading:
 - Longitudes run from -360 to 360, and latitudes from -90 to 90. Altitudes are ignored. The JSON reader takes up to 1 GiB.
+- A coordinate that's within a billionth of a degree of a whole number is read as that number, so 180.00000000000006 is 180.
 - A feature is named by its `name` or `NAME` property, or else its `id`, and always by its number. Only the first problem is reported.
 - A point, a line, a feature with no geometry and an input with no polygons are refused.
 - A polygon is refused if it has no area, or if one of its holes has fewer than three distinct points.

@@ -2,7 +2,7 @@
 // refused, so that no part of the region goes missing unnoticed.
 import json
 import ./outline { Outline, Refusal, whole_input }
-import ./sphere { Point }
+import ./sphere { Point, rounding_error }
 
 // Fails with a Refusal.
 pub fn read(source: [u8]) -> List<Outline> {
@@ -86,11 +86,18 @@ fn read_polygon(coordinates: json.Node, name: Str) -> Outline {
 // A third number is an altitude, which doesn't matter here. Longitudes may reach 360, since data is
 // often written from 0 to 360.
 fn read_point(position: json.Node, name: Str) -> Point {
-  longitude = position.item(0).float() catch e { fail malformed(name, e) }
-  latitude = position.item(1).float() catch e { fail malformed(name, e) }
+  longitude = read_degrees(position.item(0), name)
+  latitude = read_degrees(position.item(1), name)
   if longitude.abs() > 360.0 or latitude.abs() > 90.0 {
     fail Refusal { name, problem: :out_of_range(longitude, latitude) }
   }
 
   Point { longitude, latitude }
+}
+
+// Files often have 180.00000000000006 for 180, or -89.99999999999994 for -90. What a ring encloses
+// can depend on its reaching the antimeridian or a pole exactly, so those are put right.
+fn read_degrees(number: json.Node, name: Str) -> F64 {
+  degrees = number.float() catch e { fail malformed(name, e) }
+  if (degrees - degrees.round()).abs() < rounding_error { degrees.round() } else { degrees }
 }

@@ -127,6 +127,13 @@ test "the range of coordinates has the same limits on both sides" {
   }
 }
 
+test "only a rounding error is taken off a coordinate" {
+  [found] = read(polygon("[[180.00000000000006,90.00000000000001],[179.99999999,-0.00000001]]"))
+    else panic("expected one")
+  expect found.outer.map(point => (point.longitude, point.latitude))
+    == [(180.0, 90.0), (179.99999999, -0.00000001)]
+}
+
 test "what isn't a polygon is refused by name" {
   expect refusal(feature(`"id":"Oslo",`, `{"type":"Point","coordinates":[10,60]}`))
     == `"Oslo" (feature 1) is a Point, not a polygon`

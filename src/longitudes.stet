@@ -1,8 +1,5 @@
 // Stretches of longitude, which may cross the antimeridian.
-import ./sphere { wrap_longitude }
-
-// Longitudes that are closer than this differ only by a rounding error.
-pub const least_gap = 1e-9
+import ./sphere { rounding_error, wrap_longitude }
 
 // `east` is never less than `west`, so it may pass 180.
 pub data Span { west: F64, east: F64 }
@@ -27,7 +24,7 @@ pub fn cover(spans: [Span]) -> Span {
 
   eastward.sort_by(span => span.west)
   farthest = eastward.max_by(span => span.east) else panic("there's a span")
-  var covered_to = farthest.east - 360.0, widest_gap = least_gap, narrowest = whole_globe
+  var covered_to = farthest.east - 360.0, widest_gap = rounding_error, narrowest = whole_globe
   for span in eastward {
     if span.west - covered_to > widest_gap {
       widest_gap = span.west - covered_to

@@ -2,15 +2,15 @@
 import math { tau }
 import vectors { Vec3, vec3 }
 import extra/space
-import ./longitudes { Span, least_gap }
-import ./sphere { Point, Pole }
+import ./longitudes { Span }
+import ./sphere { Point, Pole, rounding_error }
 
 // A long edge is measured in pieces of at most this many degrees.
 const longest_piece = 0.5
 
 // An edge that spans no more longitude than this goes the way that it's written. The margin is for
 // rounding, since 357.6 - 177.6 comes out as a hair more than 180.
-const half_turn = 180.0 + least_gap
+const half_turn = 180.0 + rounding_error
 
 // An area on the unit sphere, and the integral of the position over that area, which points at its
 // centroid.
@@ -100,7 +100,7 @@ pub fn Ring.latitudes(self) -> (F64, F64) {
 pub fn Ring.crossings(self, longitude: F64) -> List<Crossing> {
   // The two ends of a path around the globe are only a whole turn apart to within rounding, so a
   // meridian right there could cross it twice or not at all. This one passes just to the west.
-  meridian = longitude - 3.0 * least_gap
+  meridian = longitude - 3.0 * rounding_error
   var found = List<Crossing>()
   for index in 1..@path.size {
     (start, end) = (@path[index - 1], @path[index])

@@ -2,6 +2,9 @@
 import vectors { Vec3, vec3 }
 import extra/space
 
+// Angles that are closer than this differ only by rounding. It's about a tenth of a millimeter.
+pub const rounding_error = 1e-9
+
 // A longitude may pass 180, so that a line can carry on across the antimeridian.
 pub data Point { longitude: F64, latitude: F64 }
 
