@@ -84,3 +84,7 @@ test "a coast that follows the antimeridian on one side only still goes around i
     [at(-180.0, -70.0), at(-60.0, -75.0), at(60.0, -75.0)] + [at(180.0, -75.0), at(180.0, -70.0)]
   expect Ring(each(coast, coast.reversed())).pole == :south
 }
+
+test "a ring along the equator encloses the north, even where rounding makes that a hair larger" {
+  expect Ring([at(0.6, 0.0), at(120.6, 0.0), at(-119.4, 0.0)]).pole == :north
+}
