@@ -1,4 +1,4 @@
-import ./shapes { AnyLongitude, at, box, circle, distance, parallel }
+import ./shapes { AnyLongitude, as_written, at, box, circle, distance, parallel }
 
 fn Ring.centroid(self) -> Point { Point.from_vector(@mass.moment) }
 
@@ -87,4 +87,17 @@ test "a coast that follows the antimeridian on one side only still goes around i
 
 test "a ring along the equator encloses the north, even where rounding makes that a hair larger" {
   expect Ring([at(0.6, 0.0), at(120.6, 0.0), at(-119.4, 0.0)]).pole == :north
+}
+
+test "a ring that halves the globe encloses the north at any longitude" (longitude: AnyLongitude) {
+  for tenth in 0..10 {
+    start = F64(longitude) + F64(tenth) / 10.0
+    equator = List.filled_by(3, third => at(as_written(start + 120.0 * F64(third)), 0.0))
+    tilted = circle(at(as_written(start), F64(9 * tenth - 40)), 90.0)
+    for corners in [equator.reversed(), equator, tilted] { expect Ring(corners).pole == :north }
+  }
+}
+
+test "a ring just south of the equator encloses the south" {
+  expect Ring(parallel(-0.0001)).pole == :south
 }
