@@ -12,6 +12,9 @@ const longest_piece = 0.5
 // rounding, since 357.6 - 177.6 comes out as a hair more than 180.
 const half_turn = 180.0 + rounding_error
 
+// Two areas tie if they differ by less than this share, which allows for rounding.
+const tied_share = 1e-9
+
 // An area on the unit sphere, and the integral of the position over that area, which points at its
 // centroid.
 pub data Mass { area: F64 = 0.0, moment: Vec3<F64> = vec3(0.0, 0.0, 0.0) }
@@ -23,6 +26,8 @@ pub fn Mass.plus(self, other: Mass) -> Mass {
 pub fn Mass.times(self, factor: F64) -> Mass {
   Mass { area: @area * factor, moment: @moment * factor }
 }
+
+pub fn is_clearly_larger(area: F64, other: F64) -> Bool { area > other * (1.0 + tied_share) }
 
 pub type Ring {
   // The longitudes run on across the antimeridian. The path ends at the place where it began, which
@@ -44,7 +49,7 @@ pub spec fn passes_latitudes(path: [Point], points: [Point]) -> Bool {
 }
 
 // The points may run in either direction, and needn't repeat the first at the end. A ring that goes
-// around the globe encloses the smaller of its two sides.
+// around the globe encloses the smaller of its two sides, or the northern one if they tie.
 pub fn Ring.new(points: [Point]) -> Ring {
   require not points.is_empty()
 
@@ -53,7 +58,7 @@ pub fn Ring.new(points: [Point]) -> Ring {
   path = unroll(points)
   if turns(path) == 0.0 { return enclose(path, none) }
   northern = enclose(path, :north)
-  if northern.mass.area <= tau { northern } else { enclose(path, :south) }
+  if is_clearly_larger(northern.mass.area, tau) { enclose(path, :south) } else { northern }
 }
 
 // Returns the side of the same line that has this pole in it.
