@@ -101,3 +101,9 @@ test "wherever a belt's rings begin, each meridian crosses it once" (start: Tent
     }
   }
 }
+
+test "a belt with no width is refused at the north pole" {
+  hole: List<Point> = [at(3.0, 90.0), at(123.0, 90.0), at(-117.0, 90.0)]
+  outer: List<Point> = [at(0.0, 90.0), at(90.0, 90.0), at(-180.0, 90.0), at(-90.0, 90.0)]
+  expect with_hole(outer, hole) fails Refusal { problem: :no_area, .. }
+}
