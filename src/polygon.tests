@@ -107,3 +107,13 @@ test "a belt with no width is refused at the north pole" {
   outer: List<Point> = [at(0.0, 90.0), at(90.0, 90.0), at(-180.0, 90.0), at(-90.0, 90.0)]
   expect with_hole(outer, hole) fails Refusal { problem: :no_area, .. }
 }
+
+test "a hole that's the same parallel as its ring leaves no area" (start: Tenths) {
+  for latitude in [90.0, 89.9999, 89.0, 40.0, 0.0] {
+    for side in [latitude, -latitude] {
+      rings = [parallel(side), parallel_from(start, side, 1)]
+      expect with_hole(rings[0], rings[1]) fails Refusal { problem: :no_area, .. }
+      expect with_hole(rings[1], rings[0]) fails Refusal { problem: :no_area, .. }
+    }
+  }
+}
