@@ -1,6 +1,6 @@
 // A polygon that's fit to measure: a ring, less its holes.
 import ./outline { Outline, Refusal, is_degenerate }
-import ./ring { Crossing, Mass, Ring, passes_latitudes }
+import ./ring { Crossing, Mass, Ring, is_clearly_larger, passes_latitudes }
 import ./sphere { Point, Pole }
 
 // A polygon that's thinner than this on average, in radians, is a line with rounding errors. It's
@@ -60,6 +60,9 @@ pub fn Polygon.new(outline: Outline) -> Polygon {
 fn orient_belt(edit outer: Ring, edit holes: List<Ring>) {
   if outer.pole is none { return }
   edit hole = holes.first_where(ring => ring.pole is not none) else return
+
+  // If both were turned outward, the difference of their areas could be all rounding error.
+  if hole.pole == outer.pole and not is_clearly_larger(hole.mass.area, outer.mass.area) { return }
   is_hole_north = hole.around(:north).mass.area < outer.around(:north).mass.area
   pole: Pole = if is_hole_north { :north } else { :south }
   outer = outer.around(pole)
