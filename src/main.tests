@@ -271,3 +271,10 @@ test "rounding errors don't change what's printed for a region at the map's edge
     expect advise(polygon_json(inexact)) == advise(polygon_json(rings))
   }
 }
+
+test "a lake with a corner that strays outside its ring doesn't change the family" {
+  lake: List<Point> = [at(12.0, 48.0), at(12.1, 48.0), at(12.05, 33.0)]
+  advice = advise(polygon_json([box(0.0, 40.0, 26.0, 50.0), lake]))
+  expect advice.starts_with("Recommended: conic")
+  expect advice.contains("Latitudes: 40°N to 50°N\n")
+}
