@@ -27,12 +27,12 @@ spec fn has_corner_at(path: [Point], latitude: F64) -> Bool {
   any point in path { identical(point.latitude, latitude) }
 }
 
-// It has a corner at the latitude, or surrounds the pole that's there.
-pub spec fn touches(polygon: Polygon, latitude: F64) -> Bool {
+// It goes as far as the latitude toward the pole. A hole can only be what stops it if that hole
+// takes the pole out, as in a belt.
+pub spec fn touches(polygon: Polygon, pole: Pole, latitude: F64) -> Bool {
   has_corner_at(polygon.outer.path, latitude)
-    or any hole in polygon.holes { has_corner_at(hole.path, latitude) }
-    or (surrounds(polygon, :north) and latitude == 90.0)
-    or (surrounds(polygon, :south) and latitude == -90.0)
+    or any hole in polygon.holes { hole.pole == pole and has_corner_at(hole.path, latitude) }
+    or (surrounds(polygon, pole) and latitude == pole.latitude)
 }
 
 pub fn Bounds.of(region: Region) -> Bounds {
@@ -41,8 +41,10 @@ pub fn Bounds.of(region: Region) -> Bounds {
     polygon_lies_between(polygon, result.south, result.north)
   }
 
-  claim result.south == 90.0 or any polygon in region.polygons { touches(polygon, result.south) }
-  claim result.north == -90.0 or any polygon in region.polygons { touches(polygon, result.north) }
+  claim result.south == 90.0
+    or any polygon in region.polygons { touches(polygon, :south, result.south) }
+  claim result.north == -90.0
+    or any polygon in region.polygons { touches(polygon, :north, result.north) }
 
   var south = 90.0, north = -90.0
   for at, polygon in region.polygons {
@@ -59,8 +61,8 @@ pub fn Bounds.of(region: Region) -> Bounds {
 
 fn latitudes_of(polygon: Polygon) -> (F64, F64) {
   claim polygon_lies_between(polygon, result.0, result.1)
-  claim result.0 == 90.0 or touches(polygon, result.0)
-  claim result.1 == -90.0 or touches(polygon, result.1)
+  claim result.0 == 90.0 or touches(polygon, :south, result.0)
+  claim result.1 == -90.0 or touches(polygon, :north, result.1)
 
   var south = 90.0, north = -90.0
   widen(edit south, edit north, polygon.outer.path)

@@ -1,3 +1,4 @@
+import ./outline { Refusal }
 import ./shapes {
   AnyLongitude, at, box, circle, distance, parallel, region_of, travel, with_hole, with_holes,
 }
@@ -89,4 +90,25 @@ test "the middle of a balanced region's bounds needn't be at 0° 0°" {
   region = region_of([box(10.0, 20.0, 30.0, 40.0), box(190.0, -40.0, 210.0, -20.0), speck])
   extent = measure(region)
   expect not extent.has_centroid and extent.center == at(110.0, 10.0)
+}
+
+type Bearing = Int where 0 <= it <= 359
+
+test "a hole that's let through never makes a region larger" (
+  longitude: AnyLongitude,
+  course: Bearing,
+) {
+  for latitude in [-50.0, 0.0, 70.0] {
+    center = at(F64(longitude), latitude)
+    outer = circle(center, 5.0)
+    sliver: List<Point> = [
+      center,
+      travel(center, F64(course) + 90.0, 0.001),
+      travel(center, F64(course), 7.0),
+    ]
+
+    holed = with_hole(outer, sliver) catch Refusal { problem: :tangled, .. } { continue }
+    expect Bounds.of(holed) == Bounds.of(region_of([outer]))
+    expect reach_from(center, holed) == reach_from(center, region_of([outer]))
+  }
 }
