@@ -31,8 +31,9 @@ Geometry:
 - An edge that spans exactly 180° of longitude goes the way that it's written.
 - An edge from -180 to 180 goes all the way around if the ring runs along the antimeridian to it and back from it, as in a box around the world. Otherwise it has no length.
 - A ring around the globe encloses its smaller side, or the northern one if they tie. With a hole that also goes around, it encloses the belt between the two.
+- Where a hole strays outside its ring and is let through, it doesn't stretch the latitudes or the reach.
 - Where polygons overlap, the overlap counts toward the centroid once for each.
-- The reach in a direction is how far the region extends that way on an azimuthal equidistant map about the centroid. It's measured at the corners, and at least every half degree along each edge. If the region holds the centroid's antipode, every reach is half the globe.
+- The reach in a direction is how far the region extends that way on an azimuthal equidistant map about the centroid. It's measured at the corners, and at least every half degree along each edge. Holes are only measured if their ring encloses the centroid's antipode. If the region holds the centroid's antipode, every reach is half the globe.
 - A region that's balanced about the globe's center has no centroid, and is measured from the middle of its bounds.
 
 Choosing:

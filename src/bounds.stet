@@ -2,6 +2,7 @@
 import ./longitudes { Span }
 import ./polygon { Polygon }
 import ./region { Region }
+import ./ring { Ring }
 import ./sphere { Point, Pole, wrap_longitude }
 
 pub data Bounds { longitudes: Span, south: F64, north: F64 }
@@ -16,9 +17,17 @@ pub spec fn surrounds(polygon: Polygon, pole: Pole) -> Bool {
   polygon.outer.pole == pole and every hole in polygon.holes { hole.pole is none }
 }
 
+// A hole that takes out a pole is the polygon's edge on that side, as in a belt.
+spec fn edge_lies_between(hole: Ring, south: F64, north: F64) -> Bool {
+  every point in hole.path {
+    not (hole.pole == :south and point.latitude < south)
+      and not (hole.pole == :north and point.latitude > north)
+  }
+}
+
 pub spec fn polygon_lies_between(polygon: Polygon, south: F64, north: F64) -> Bool {
   lies_between(polygon.outer.path, south, north)
-    and every hole in polygon.holes { lies_between(hole.path, south, north) }
+    and every hole in polygon.holes { edge_lies_between(hole, south, north) }
     and not (surrounds(polygon, :north) and north < 90.0)
     and not (surrounds(polygon, :south) and south > -90.0)
 }
@@ -64,32 +73,34 @@ fn latitudes_of(polygon: Polygon) -> (F64, F64) {
   claim result.0 == 90.0 or touches(polygon, :south, result.0)
   claim result.1 == -90.0 or touches(polygon, :north, result.1)
 
-  var south = 90.0, north = -90.0
-  widen(edit south, edit north, polygon.outer.path)
+  var (south, north) = corner_latitudes(polygon.outer)
 
-  // A belt's hole is one of its edges, so holes count too.
+  // A belt's hole is one of its edges. Any other hole adds nothing, even if it strays outside.
   for at, hole in polygon.holes {
     invariant lies_between(polygon.outer.path, south, north)
-    invariant every done in polygon.holes[..at] { lies_between(done.path, south, north) }
+    invariant every done in polygon.holes[..at] { edge_lies_between(done, south, north) }
 
-    widen(edit south, edit north, hole.path)
+    (low, high) = corner_latitudes(hole)
+    if hole.pole == :south { south = min(south, low) }
+    if hole.pole == :north { north = max(north, high) }
   }
 
   pole = polygon.pole() else return (south, north)
   (min(south, pole.latitude), max(north, pole.latitude))
 }
 
-fn widen(edit south: F64, edit north: F64, path: [Point]) {
-  claim lies_between(path, south, north)
-  claim south.is_nan() or south <= old south
-  claim north.is_nan() or north >= old north
-  claim identical(south, old south) or has_corner_at(path, south)
-  claim identical(north, old north) or has_corner_at(path, north)
+fn corner_latitudes(ring: Ring) -> (F64, F64) {
+  claim lies_between(ring.path, result.0, result.1)
+  claim result.0 == 90.0 or has_corner_at(ring.path, result.0)
+  claim result.1 == -90.0 or has_corner_at(ring.path, result.1)
 
-  for point in path {
+  var south = 90.0, north = -90.0
+  for point in ring.path {
     south = min(south, point.latitude)
     north = max(north, point.latitude)
   }
+
+  (south, north)
 }
 
 pub fn Bounds.middle(self) -> Point {

@@ -36,10 +36,13 @@ pub spec fn falls_short(reach: Reach, other: Reach) -> Bool {
     or reach.west < other.west
 }
 
-// The reach goes as far as each of the polygon's rings does, in every direction.
-pub spec fn takes_in(reach: Reach, rotation: space.Quat<F64>, polygon: Polygon) -> Bool {
-  not falls_short(reach, ring_reach(rotation, polygon.outer))
-    and every hole in polygon.holes { not falls_short(reach, ring_reach(rotation, hole)) }
+// The reach goes as far as the polygon's outer ring does, in every direction. If that ring encloses
+// the center's antipode, it goes as far as each hole does too.
+pub spec fn takes_in(reach: Reach, center: Point, polygon: Polygon) -> Bool {
+  not falls_short(reach, ring_reach(center, polygon.outer))
+    and if polygon.encloses(center.antipode()) {
+      every hole in polygon.holes { not falls_short(reach, ring_reach(center, hole)) }
+    }
 }
 
 pub data Extent {
@@ -64,9 +67,7 @@ pub fn measure(region: Region) -> Extent {
   claim if holds_antipode(region, result.center) {
     result.reach == Reach.uniform(180.0)
   } else {
-    every polygon in region.polygons {
-      takes_in(result.reach, rotation_to_pole(result.center), polygon)
-    }
+    every polygon in region.polygons { takes_in(result.reach, result.center, polygon) }
   }
 
   // A pole isn't missed, whichever polygon it's in.
@@ -88,7 +89,7 @@ fn reach_from(center: Point, region: Region) -> Reach {
   claim if holds_antipode(region, center) {
     result == Reach.uniform(180.0)
   } else {
-    every polygon in region.polygons { takes_in(result, rotation_to_pole(center), polygon) }
+    every polygon in region.polygons { takes_in(result, center, polygon) }
   }
 
   // The farthest points are on the edges, unless the far side of the globe is inside the region.
@@ -96,35 +97,34 @@ fn reach_from(center: Point, region: Region) -> Reach {
     return Reach.uniform(180.0)
   }
 
-  rotation = rotation_to_pole(center)
   var reach = Reach.uniform(0.0)
   for at, polygon in region.polygons {
-    invariant every done in region.polygons[..at] { takes_in(reach, rotation, done) }
+    invariant every done in region.polygons[..at] { takes_in(reach, center, done) }
 
-    reach = reach.union(polygon_reach(rotation, polygon))
+    reach = reach.union(polygon_reach(center, polygon))
   }
 
   reach
 }
 
-fn polygon_reach(rotation: space.Quat<F64>, polygon: Polygon) -> Reach {
-  claim takes_in(result, rotation, polygon)
+fn polygon_reach(center: Point, polygon: Polygon) -> Reach {
+  claim takes_in(result, center, polygon)
 
-  var reach = ring_reach(rotation, polygon.outer)
+  // A hole's edge can only be the farthest if the far side of the globe is inside the outer ring.
+  var reach = ring_reach(center, polygon.outer)
+  if not polygon.encloses(center.antipode()) { return reach }
   for at, hole in polygon.holes {
-    invariant not falls_short(reach, ring_reach(rotation, polygon.outer))
-    invariant every done in polygon.holes[..at] {
-      not falls_short(reach, ring_reach(rotation, done))
-    }
+    invariant not falls_short(reach, ring_reach(center, polygon.outer))
+    invariant every done in polygon.holes[..at] { not falls_short(reach, ring_reach(center, done)) }
 
-    reach = reach.union(ring_reach(rotation, hole))
+    reach = reach.union(ring_reach(center, hole))
   }
 
   reach
 }
 
-// The rotation takes the center to the pole.
-pub fn ring_reach(rotation: space.Quat<F64>, ring: Ring) -> Reach {
+pub fn ring_reach(center: Point, ring: Ring) -> Reach {
+  rotation = rotation_to_pole(center)
   var reach = Reach.uniform(0.0)
   ring.for_each_point(point => {
     rotated = rotation.rotate(point.to_vector())

@@ -230,6 +230,11 @@ test "all that's printed agrees with a plain model" (seed: u64) {
   expect_as_modeled(random_islands(edit rng), edit rng)
 }
 
+test "it agrees where the antipode is just outside a polygon that has holes" {
+  var rng = random.new(5930201707607268847)
+  expect_as_modeled(random_islands(edit rng), edit rng)
+}
+
 test "it agrees at the poles, on the antimeridian and where middle latitudes begin" {
   var rng = random.new(1)
   (south, height) = each((-90, 180), (-90, 150), (-59, 149), (80, 10), (-20, 10), (9, 10), (-2, 10))

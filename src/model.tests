@@ -82,7 +82,8 @@ fn reaches_of(islands: [Island], center: Point) -> List<F64> {
       return List.filled(5, 180.0)
     }
 
-    for point in ([island.outer] + island.holes).flat_map(rectangle => rectangle.outline()) {
+    holes = if island.outer.has(antipode) { island.holes[..] } else { [] }
+    for point in ([island.outer] + holes).flat_map(rectangle => rectangle.outline()) {
       (length, heading) = (distance(center, point), bearing(center, point).to_radians())
       for index, share in [1.0, heading.cos(), heading.sin(), -heading.cos(), -heading.sin()] {
         reaches[index] = max(reaches[index], length * share)

@@ -101,6 +101,10 @@ fn Polygon.sections(self, longitude: F64) -> List<Section> {
     }
   }
 
+  sections_between(crossings)
+}
+
+fn sections_between(take crossings: List<Crossing>) -> List<Section> {
   crossings.sort_by(crossing => crossing.latitude)
   var sections = List<Section>(), depth = 0.0
   for index in 1..crossings.size {
@@ -114,9 +118,17 @@ fn Polygon.sections(self, longitude: F64) -> List<Section> {
   sections
 }
 
+fn has_latitude(sections: [Section], latitude: F64) -> Bool {
+  sections.any(section => section.depth > 0.0 and section.south <= latitude <= section.north)
+}
+
 pub fn Polygon.contains(self, point: Point) -> Bool {
-  sections = @sections(point.longitude)
-  sections.any(section => section.depth > 0.0 and section.south <= point.latitude <= section.north)
+  has_latitude(@sections(point.longitude), point.latitude)
+}
+
+// Returns true if the point is in the polygon, or in one of its holes.
+pub fn Polygon.encloses(self, point: Point) -> Bool {
+  has_latitude(sections_between(@outer.crossings(point.longitude)), point.latitude)
 }
 
 // A twisted ring or a stray hole has parts whose area counts as negative or double, which can put
@@ -135,7 +147,7 @@ fn Polygon.is_tangled(self) -> Bool {
   tangled > most_tangled_share * sound + least_width.to_degrees()
 }
 
-// However small it is, a hole that's beyond its ring's bounds would stretch the region's.
+// However small it is, a hole that's beyond its ring's bounds may be an island that would be lost.
 fn Polygon.has_distant_hole(self) -> Bool {
   (span, (south, north)) = (@outer.longitudes(), @outer.latitudes())
   @holes.any(hole => {
