@@ -283,3 +283,10 @@ test "a lake with a corner that strays outside its ring doesn't change the famil
   expect advice.starts_with("Recommended: conic")
   expect advice.contains("Latitudes: 40°N to 50°N\n")
 }
+
+test "a belt along the equator is cylindrical when it's written as one cap less another" {
+  caps = [box(-180.0, -20.0, 180.0, 90.0), box(-180.0, 20.0, 180.0, 90.0)]
+  advice = advise(polygon_json(caps))
+  expect advice.starts_with("Recommended: cylindrical")
+  expect advice.contains("Latitudes: 20°S to 20°N\n")
+}
