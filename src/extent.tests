@@ -1,3 +1,4 @@
+import random
 import ./outline { Refusal }
 import ./shapes {
   AnyLongitude, at, box, circle, distance, parallel, region_of, travel, with_hole, with_holes,
@@ -110,5 +111,53 @@ test "a hole that's let through never makes a region larger" (
     holed = with_hole(outer, sliver) catch Refusal { problem: :tangled, .. } { continue }
     expect Bounds.of(holed) == Bounds.of(region_of([outer]))
     expect reach_from(center, holed) == reach_from(center, region_of([outer]))
+  }
+}
+
+// Returns a ring around the globe from -180, whose corners wander up to 4° from a latitude.
+fn coast(latitude: F64, edit rng: random.Rng) -> List<Point> {
+  List.filled_by(6, sixth => at(F64(60 * sixth - 180), latitude + F64(rng.below(9) - 4)))
+}
+
+// Returns ways to write the cap between a coast and a pole, by going along the antimeridian.
+fn caps_through_pole(coast: [Point], pole: F64) -> List<List<Point>> {
+  edge = coast + [at(180.0, coast[0].latitude)]
+  [
+    edge + [at(180.0, pole), at(-180.0, pole)],
+    edge + [at(180.0, pole * 0.99), at(180.0, pole), at(0.0, pole), at(-180.0, pole)],
+  ]
+}
+
+// Returns the same ring in either direction, from any corner.
+fn rewritten(ring: [Point], edit rng: random.Rng) -> List<Point> {
+  first = rng.below(ring.size)
+  turned = ring[first..] + ring[..first]
+  if rng.below(2) == 0 { turned.reversed() } else { turned }
+}
+
+test "a belt is measured the same however its rings take the poles out" (seed: u64) {
+  var rng = random.new(seed)
+  side = [1.0, -1.0][rng.below(2)]
+  far = coast(side * F64(rng.below(100) - 60), edit rng)
+  near = coast(side * F64(50 + rng.below(30)), edit rng)
+  expected = measure(with_hole(far, near))
+
+  // The last two go around the pole, with and without a spur to it.
+  spur: List<Point> = [near[0], at(-180.0, side * 90.0)]
+  holes = caps_through_pole(near, side * 90.0) + [spur + near, near]
+  world = box(-180.0, -90.0, 180.0, 90.0)
+  far_hole = caps_through_pole(far, side * -90.0)[0]
+  for hole in holes {
+    cap = caps_through_pole(far, side * 90.0)[rng.below(2)]
+    var polygons: List<List<List<Point>>> = [[cap, hole], [world, hole, far_hole]]
+    if far.all(corner => side * corner.latitude > 0.0) { polygons.push([far, hole]) }
+    for rings in polygons {
+      written = rings.map(ring => rewritten(ring, edit rng))
+      region = with_holes(written[0], written[1..])
+      found = measure(region)
+      expect found.bounds == expected.bounds
+      expect distance(found.center, expected.center) < 1e-6
+      expect reach_from(expected.center, region).is_near(expected.reach, 1e-6)
+    }
   }
 }
