@@ -6,7 +6,6 @@
 - **What does a region that's stretched north to south get?** The spec doesn't say. It gets a cylindrical projection in the transverse aspect. No oblique cone or cylinder is offered, so a diagonal region usually gets an azimuthal one.
 - **Is a belt all the way around the globe at middle latitudes conic?** It's stretched east to west, but a cone would split it, so it gets an azimuthal projection.
 - **When are two points distinct?** When their coordinates differ. So `[180, 66]` and `[-180, 66]` are two points, as are two longitudes at a pole, which lets a polar cap be written as a box.
-- **Can a hole take the pole out of a ring that's written through it?** GeoJSON doesn't let a hole share an edge with its ring, so the command doesn't look for that. If a polar cap is written as a box, whether as the ring or as the hole, the hole counts toward the centroid, but the latitudes still reach the pole. So a belt along the equator that's written that way can get an azimuthal projection. A belt that's written as one box, or as two rings around the globe, is measured properly.
 
 ## Rules that must always hold
 1. My list of candidates has each of the three families exactly once, in order of score, with the recommended one first.
@@ -31,6 +30,7 @@ Geometry:
 - An edge that spans exactly 180° of longitude goes the way that it's written.
 - An edge from -180 to 180 goes all the way around if the ring runs along the antimeridian to it and back from it, as in a box around the world. Otherwise it has no length.
 - A ring around the globe encloses its smaller side, or the northern one if they tie. With a hole that also goes around, it encloses the belt between the two.
+- A ring that runs along a meridian to a pole and back, as a box around a polar cap does, has no edge there. So a hole can take the pole out of it, whether that hole is written the same way or goes around the pole.
 - Where a hole strays outside its ring and is let through, it doesn't stretch the latitudes or the reach.
 - Where polygons overlap, the overlap counts toward the centroid once for each.
 - The reach in a direction is how far the region extends that way on an azimuthal equidistant map about the centroid. It's measured at the corners, and at least every half degree along each edge. Holes are only measured if their ring encloses the centroid's antipode. If the region holds the centroid's antipode, every reach is half the globe.

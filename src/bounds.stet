@@ -7,40 +7,47 @@ import ./sphere { Point, Pole, wrap_longitude }
 
 pub data Bounds { longitudes: Span, south: F64, north: F64 }
 
-// No point of the path is south of the first latitude, or north of the second.
-pub spec fn lies_between(path: [Point], south: F64, north: F64) -> Bool {
-  every point in path { not point.latitude < south and not point.latitude > north }
+// Apart from its seams, no corner of the ring is south of the first latitude or north of the
+// second.
+pub spec fn lies_between(ring: Ring, south: F64, north: F64) -> Bool {
+  every point in ring.path {
+    ring.is_on_seam(point) or (not point.latitude < south and not point.latitude > north)
+  }
 }
 
-// Its ring goes around the pole, and no hole does.
+// The pole is inside its ring, and no hole takes it out.
 pub spec fn surrounds(polygon: Polygon, pole: Pole) -> Bool {
-  polygon.outer.pole == pole and every hole in polygon.holes { hole.pole is none }
+  polygon.outer.holds(pole) and every hole in polygon.holes { not hole.holds(pole) }
 }
 
 // A hole that takes out a pole is the polygon's edge on that side, as in a belt.
 spec fn edge_lies_between(hole: Ring, south: F64, north: F64) -> Bool {
   every point in hole.path {
-    not (hole.pole == :south and point.latitude < south)
-      and not (hole.pole == :north and point.latitude > north)
+    if not hole.is_on_seam(point) {
+      not (hole.holds(:south) and point.latitude < south)
+        and not (hole.holds(:north) and point.latitude > north)
+    }
   }
 }
 
 pub spec fn polygon_lies_between(polygon: Polygon, south: F64, north: F64) -> Bool {
-  lies_between(polygon.outer.path, south, north)
+  lies_between(polygon.outer, south, north)
     and every hole in polygon.holes { edge_lies_between(hole, south, north) }
     and not (surrounds(polygon, :north) and north < 90.0)
     and not (surrounds(polygon, :south) and south > -90.0)
 }
 
-spec fn has_corner_at(path: [Point], latitude: F64) -> Bool {
-  any point in path { identical(point.latitude, latitude) }
+spec fn has_corner_at(ring: Ring, latitude: F64) -> Bool {
+  any point in ring.path {
+    not ring.is_on_seam(point) and identical(point.latitude, latitude)
+  }
 }
 
 // It goes as far as the latitude toward the pole. A hole can only be what stops it if that hole
 // takes the pole out, as in a belt.
 pub spec fn touches(polygon: Polygon, pole: Pole, latitude: F64) -> Bool {
-  has_corner_at(polygon.outer.path, latitude)
-    or any hole in polygon.holes { hole.pole == pole and has_corner_at(hole.path, latitude) }
+  has_corner_at(polygon.outer, latitude)
+    or any hole in polygon.holes { hole.holds(pole) and has_corner_at(hole, latitude) }
     or (surrounds(polygon, pole) and latitude == pole.latitude)
 }
 
@@ -77,25 +84,27 @@ fn latitudes_of(polygon: Polygon) -> (F64, F64) {
 
   // A belt's hole is one of its edges. Any other hole adds nothing, even if it strays outside.
   for at, hole in polygon.holes {
-    invariant lies_between(polygon.outer.path, south, north)
+    invariant lies_between(polygon.outer, south, north)
     invariant every done in polygon.holes[..at] { edge_lies_between(done, south, north) }
 
     (low, high) = corner_latitudes(hole)
-    if hole.pole == :south { south = min(south, low) }
-    if hole.pole == :north { north = max(north, high) }
+    if hole.holds(:south) { south = min(south, low) }
+    if hole.holds(:north) { north = max(north, high) }
   }
 
-  pole = polygon.pole() else return (south, north)
-  (min(south, pole.latitude), max(north, pole.latitude))
+  if polygon.holds(:south) { south = min(south, -90.0) }
+  if polygon.holds(:north) { north = max(north, 90.0) }
+  (south, north)
 }
 
 fn corner_latitudes(ring: Ring) -> (F64, F64) {
-  claim lies_between(ring.path, result.0, result.1)
-  claim result.0 == 90.0 or has_corner_at(ring.path, result.0)
-  claim result.1 == -90.0 or has_corner_at(ring.path, result.1)
+  claim lies_between(ring, result.0, result.1)
+  claim result.0 == 90.0 or has_corner_at(ring, result.0)
+  claim result.1 == -90.0 or has_corner_at(ring, result.1)
 
   var south = 90.0, north = -90.0
   for point in ring.path {
+    if ring.is_on_seam(point) { continue }
     south = min(south, point.latitude)
     north = max(north, point.latitude)
   }

@@ -1,15 +1,18 @@
 // The kinds of region that the rules speak of, for claims. They have numbers of their own, and use
 // none of the scoring code, so that a slip there can't change them too.
-import ./bounds { Bounds, surrounds }
+import ./bounds { Bounds }
 import ./extent { Extent }
 import ./region { Region }
 import ./ring { Ring }
 import ./sphere { Pole }
 
-// A polygon surrounds the pole or has a corner there, and all stay on that side of the equator.
+// A polygon surrounds the pole, or has a corner there that no hole takes out, and all stay on that
+// side of the equator.
 pub spec fn is_polar_region(region: Region, pole: Pole) -> Bool {
   any polygon in region.polygons {
-    surrounds(polygon, pole) or any point in polygon.outer.path { point.latitude == pole.latitude }
+    every hole in polygon.holes { not hole.holds(pole) }
+      and (polygon.outer.pole == pole
+        or any point in polygon.outer.path { point.latitude == pole.latitude })
   }
     and every polygon in region.polygons {
       is_on_side(polygon.outer, pole) and every hole in polygon.holes { is_on_side(hole, pole) }

@@ -84,9 +84,9 @@ pub fn Polygon.mass(self) -> Mass {
   total
 }
 
-// Returns the pole that the polygon surrounds, unless a hole takes it out.
-pub fn Polygon.pole(self) -> Pole? {
-  if @holes.any(hole => hole.pole is not none) { none } else { @outer.pole }
+// Returns true if the pole is inside its ring, and no hole takes it out.
+pub fn Polygon.holds(self, pole: Pole) -> Bool {
+  @outer.holds(pole) and not @holes.any(hole => hole.holds(pole))
 }
 
 // A stretch of a meridian between two crossings. In a sound polygon, the depth is 1 inside and 0

@@ -3,6 +3,7 @@ import math { tau }
 import vectors { Vec3, vec3 }
 import extra/space
 import ./longitudes { Span }
+import ./seam { Seam }
 import ./sphere { Point, Pole, rounding_error }
 
 // A long edge is measured in pieces of at most this many degrees.
@@ -34,9 +35,14 @@ pub type Ring {
   // is a whole turn away if it goes around a pole.
   pub readonly path: List<Point>,
   pub readonly pole: Pole?,  // the pole that it goes around
+  pub readonly seams: List<Seam>,
   pub readonly mass: Mass,
   direction: F64,  // 1 if it runs clockwise on a map, and otherwise -1
 }
+  // Only a ring that has a corner at a pole can have a seam there.
+  claim every found in @seams {
+    any corner in @path { corner.latitude == found.pole.latitude }
+  }
 
 // A place where a meridian meets a ring. Going north, the step is 1 into the ring and -1 out of it.
 pub data Crossing { latitude: F64, step: F64 }
@@ -68,9 +74,17 @@ pub fn Ring.around(self, pole: Pole) -> Ring {
   enclose(@path, pole)
 }
 
-// Visits points along the ring, including its corners, that are at most a short piece apart.
+// Returns true if the pole is inside it, whether it goes around the pole or has a seam there.
+pub fn Ring.holds(self, pole: Pole) -> Bool {
+  @pole == pole or @seams.any(found => found.pole == pole)
+}
+
+pub fn Ring.is_on_seam(self, point: Point) -> Bool { @seams.any(found => found.has(point)) }
+
+// Visits points along the ring, including its corners, that are at most a short piece apart. It
+// skips the seams, which aren't edges.
 pub fn Ring.for_each_point(self, visit: fn(Point)) {
-  for_each_piece(@path, (start, _) => visit(start))
+  for_each_piece(@path, (start, _) => if not @is_on_seam(start) { visit(start) })
 }
 
 // Returns the length on the unit sphere.
@@ -130,7 +144,8 @@ fn enclose(path: [Point], pole: Pole?) -> Ring {
   // Any parallel will do for a ring without a pole, and a close one loses the fewest digits.
   mass = mass_from_parallel(path, pole?.latitude else path[0].latitude)
   direction = F64(1).copysign(mass.area)
-  Ring { path, pole, mass: mass.times(direction), direction }
+  seams = Pole.all.filter_map(end => seam.find(path, pole, end))
+  Ring { path, pole, seams, mass: mass.times(direction), direction }
 }
 
 // Returns how many times the path goes around the globe to the east.
