@@ -6,6 +6,12 @@
 - **What does a region that's stretched north to south get?** The spec doesn't say. It gets a cylindrical projection in the transverse aspect. No oblique cone or cylinder is offered, so a diagonal region usually gets an azimuthal one.
 - **Is a belt all the way around the globe at middle latitudes conic?** It's stretched east to west, but a cone would split it, so it gets an azimuthal projection.
 - **When are two points distinct?** When their coordinates differ. So `[180, 66]` and `[-180, 66]` are two points, as are two longitudes at a pole, which lets a polar cap be written as a box.
+- **Should an edge longer than 180° be read as it's written?** Each edge goes the short way, which lets a box cross the antimeridian. But a box around Eurasia, from -10 to 180, is then measured as the other side of the globe, and a belt from -179.99 to 179.99 as a sliver, with no warning. The alternative is to follow GeoJSON strictly, and have the analyst split her polygons at 180.
+- **Should the world without Antarctica be cylindrical?** A box around the globe from 60°S to 90°N has its middle at 15°N, so it counts as polar and gets an azimuthal projection. The alternative is to call a region polar only if it stays near one hemisphere.
+- **Should every self-crossing be found?** They're looked for along sampled meridians. A large loop that's narrower than a 32nd of its polygon can get through, and can put the centroid and the map's center far outside the region. The alternative is an exact check of every edge, which is more code and slower.
+- **Should a hole that shares an edge with its ring be refused?** GeoJSON forbids it, and the command doesn't look for it. The hole counts toward the centroid, but the bounds and the reach are still the whole ring's, which can change the family.
+- **Should overlapping polygons be merged?** They aren't, so a file that has both a country and some of its provinces gets a center that's pulled toward those provinces.
+- **Which hemisphere does a ring along the equator enclose?** The northern one, in either direction. The alternative is to go by its direction. The southern one can be written as a box.
 
 ## Rules that must always hold
 1. My list of candidates has each of the three families exactly once, in order of score, with the recommended one first.
@@ -33,7 +39,7 @@ Geometry:
 - A ring that runs along a meridian to a pole and back, as a box around a polar cap does, has no edge there. So a hole can take the pole out of it, whether that hole is written the same way or goes around the pole.
 - Where a hole strays outside its ring and is let through, it doesn't stretch the latitudes or the reach.
 - Where polygons overlap, the overlap counts toward the centroid once for each.
-- The reach in a direction is how far the region extends that way on an azimuthal equidistant map about the centroid. It's measured at the corners, and at least every half degree along each edge. Holes are only measured if their ring encloses the centroid's antipode. If the region holds the centroid's antipode, every reach is half the globe.
+- The reach in a direction is how far the region extends that way on an azimuthal equidistant map about the centroid. It's measured at the corners, and at least every half degree along each edge. Where an edge passes within a degree or so of the centroid's antipode, that can leave a direction's reach thousands of kilometers short. Holes are only measured if their ring encloses the centroid's antipode. If the region holds the centroid's antipode, every reach is half the globe.
 - A region that's balanced about the globe's center has no centroid, and is measured from the middle of its bounds.
 
 Choosing:
