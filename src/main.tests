@@ -290,3 +290,55 @@ test "a belt along the equator is cylindrical when it's written as one cap less 
   expect advice.starts_with("Recommended: cylindrical")
   expect advice.contains("Latitudes: 20°S to 20°N\n")
 }
+
+test "a box that's measured the other way around the globe gets a note" with scenarios {
+  input = `{"type":"Feature","properties":{"name":"Eurasia"},"geometry":{"type":"Polygon",`
+    + `"coordinates":[[[-10,10],[180,10],[180,75],[-10,75],[-10,10]]]}}`
+  stdout = """
+    Recommended: conic (Albers equal-area conic)
+    Center: 47.9335°N 95°W
+    Standard parallels: 20.8333°N and 64.1667°N
+    Parameters: +proj=aea +lat_0=47.9335 +lon_0=-95 +lat_1=20.8333 +lat_2=64.1667 +datum=WGS84 +units=m
+
+    Scores:
+      conic       100
+      azimuthal    65
+      cylindrical  41
+
+    Region:
+      Centroid: 47.9335°N 95°W
+      Latitudes: 10°N to 75°N
+      Longitudes: 180° eastward to 10°W
+      Reach: 8813 km
+      By direction: 4418 km north, 8800 km east, 4218 km south, 8800 km west
+
+    """
+
+  stderr = note(`the polygon of "Eurasia" (feature 1)`, "-10", "180", "170")
+  with_tool(() => {
+    expect run_command("", input: input) == CommandResult { stdout, stderr }
+  })
+}
+
+fn note(name: Str, from: Str, to: Str, degrees: Str) -> Text {
+  "choose-projection: note: {name} has an edge from longitude {from} to {to}, which was taken to "
+    + "span {degrees}°. If you meant the long way around, add a point in its middle.\n"
+}
+
+test "a belt that's measured as a sliver gets a note" with scenarios {
+  with_tool(() => {
+    result = run_command("", input: multipolygon([box(-179.5, -20.0, 179.5, 20.0)]))
+    expect result.exit_code == 0
+    expect result.stdout.contains("Longitudes: 179.5°E eastward to 179.5°W\n")
+    expect result.stderr == note("polygon 1 of the input", "-179.5", "179.5", "1")
+  })
+}
+
+test "the one note is about the edge that spans the most, in any polygon" with scenarios {
+  input = multipolygon([box(177.0, -19.0, -178.0, -16.0), box(160.0, -30.0, -150.0, -20.0)])
+  with_tool(() => {
+    result = run_command("", input: input)
+    expect result.exit_code == 0 and result.stdout.contains("Center: 25.3869°S 175.1824°W\n")
+    expect result.stderr == note("polygon 2 of the input", "160", "-150", "50")
+  })
+}
