@@ -342,3 +342,99 @@ test "the one note is about the edge that spans the most, in any polygon" with s
     expect result.stderr == note("polygon 2 of the input", "160", "-150", "50")
   })
 }
+
+// A corner whose longitude is in hundredths of a degree, so that the test's arithmetic is exact.
+data Corner { hundredths: Int, latitude: Int }
+
+// Returns a box in either direction, from any corner, and closed or not. Now and then, a corner is
+// written in another turn of the globe.
+fn written_box(west: Int, width: Int, height: Int, edit rng: random.Rng) -> List<Corner> {
+  corners = [(west, -height), (west + width, -height), (west + width, height), (west, height)]
+  var ring = corners.map(((east, latitude)) => {
+    other_turn = east + if east > 0 { -36_000 } else { 36_000 }
+    Corner { hundredths: if rng.below(8) == 0 { other_turn } else { east }, latitude }
+  })
+
+  if rng.below(2) == 0 { ring.reverse() }
+  first = rng.below(4)
+  ring[first..] + ring[..first + rng.below(2)]
+}
+
+fn expected_note(polygons: [List<List<Corner>>]) -> Text {
+  var expected = "", widest = 0
+  for number, rings in polygons {
+    for ring in rings {
+      for index, corner in ring {
+        (from, to) = (corner.hundredths, ring[(index + 1) % ring.size].hundredths)
+        taken = min((to - from).floor_mod(36_000), (from - to).floor_mod(36_000))
+        if taken < (to - from).abs() and taken > widest {
+          widest = taken
+          numbers = [from, to, taken].map(hundredths => "{F64(hundredths) / 100.0}")
+          expected = note("polygon {number + 1} of the input", numbers[0], numbers[1], numbers[2])
+        }
+      }
+    }
+  }
+
+  expected
+}
+
+test "standard error names the widest edge that's taken shorter than it's written, if any" (
+  seed: u64,
+) with scenarios {
+  var rng = random.new(seed)
+  polygons = List.filled_by(1 + rng.below(3), _ => {
+    // With so few widths, edges often tie.
+    (west, width) = (rng.below(36_000) - 18_000, [1980, 3333, 17_999][rng.below(3)])
+    holes = List.filled_by(rng.below(2), _ => written_box(west + 100, width - 200, 1, edit rng))
+    [written_box(west, width, 2, edit rng)] + holes
+  })
+
+  input = multipolygon_json(polygons.map(rings => {
+    written = rings.map(ring => {
+      ring_json(ring.map(corner => at(F64(corner.hundredths) / 100.0, F64(corner.latitude))))
+    })
+
+    "[{written.join(",")}]"
+  }))
+
+  with_tool(() => {
+    result = run_command("", input: input)
+    expect result.exit_code == 0 and result.stderr == expected_note(polygons)
+  })
+}
+
+test "ends that are 180° apart or on one meridian get no note, despite rounding" with scenarios {
+  (west, east) =
+    each((-90.0, 90.0), (177.6, 357.6), (-180.0, 180.0), (0.0, 360.0), (-180.0, 180.00000000000006))
+
+  input = multipolygon([[at(west, 0.0), at(east, 0.0), at(east, 9.0), at(west, 9.0)]])
+  with_tool(() => {
+    result = run_command("", input: input)
+    expect result.exit_code == 0 and result.stderr == ""
+  })
+}
+
+test "an edge gets a note however little it's shortened, or is left of it" with scenarios {
+  (west, east, degrees) = each(
+    (-90.0, 90.000001, "179.999999"),
+    (-179.999999, 180.0, "0.000001"),
+    (-360.0, 180.0, "180"),
+    (-355.5, 359.0, "5.5"),
+  )
+
+  input = multipolygon([[at(west, 0.0), at(east, 0.0), at(east, 9.0), at(west, 9.0)]])
+  with_tool(() => {
+    expect run_command("", input: input).stderr
+      == note("polygon 1 of the input", "{west}", "{east}", degrees)
+  })
+}
+
+test "a refused input gets no note" with scenarios {
+  input = multipolygon([box(170.0, 0.0, -170.0, 9.0), [at(170.0, 0.0), at(-170.0, 0.0)]])
+  stderr = "choose-projection: polygon 2 of the input has a ring with fewer than three distinct "
+    + "points\n"
+  with_tool(() => {
+    expect run_command("", input: input) == CommandResult { exit_code: 1, stderr }
+  })
+}
