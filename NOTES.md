@@ -6,7 +6,6 @@
 - **What does a region that's stretched north to south get?** The spec doesn't say. It gets a cylindrical projection in the transverse aspect. No oblique cone or cylinder is offered, so a diagonal region usually gets an azimuthal one.
 - **Is a belt all the way around the globe at middle latitudes conic?** It's stretched east to west, but a cone would split it, so it gets an azimuthal projection.
 - **When are two points distinct?** When their coordinates differ. So `[180, 66]` and `[-180, 66]` are two points, as are two longitudes at a pole, which lets a polar cap be written as a box.
-- **Should an edge longer than 180° be read as it's written?** Each edge goes the short way, which lets a box cross the antimeridian. But a box around Eurasia, from -10 to 180, is then measured as the other side of the globe, and a belt from -179.99 to 179.99 as a sliver, with no warning. The alternative is to follow GeoJSON strictly, and have the analyst split her polygons at 180.
 - **Should the world without Antarctica be cylindrical?** A box around the globe from 60°S to 90°N has its middle at 15°N, so it counts as polar and gets an azimuthal projection. The alternative is to call a region polar only if it stays near one hemisphere.
 - **Should every self-crossing be found?** They're looked for along sampled meridians. A large loop that's narrower than a 32nd of its polygon can get through, and can put the centroid and the map's center far outside the region. The alternative is an exact check of every edge, which is more code and slower.
 - **Should a hole that shares an edge with its ring be refused?** GeoJSON forbids it, and the command doesn't look for it. The hole counts toward the centroid, but the bounds and the reach are still the whole ring's, which can change the family.
@@ -20,6 +19,7 @@
 4. A compact, round region gets an azimuthal projection, one stretched east to west at middle latitudes gets a conic, and one along the equator gets a cylindrical projection.
 5. A region that crosses the antimeridian is measured in one piece, as it would be anywhere else, and its map doesn't cut it in two unless it goes all the way around the globe.
 6. A region that contains a pole is measured in one piece, and gets an azimuthal projection if it stays on one side of the equator.
+7. If any edge of mine is taken to be shorter than I wrote it, I get a note, unless its ends are on one meridian. Otherwise a good run leaves standard error empty.
 
 ## Other rules
 Reading:
@@ -34,6 +34,7 @@ Geometry:
 - The Earth is a sphere. An edge is straight in longitude and latitude, as in GeoJSON.
 - A ring may run in either direction, and needn't repeat its first point.
 - An edge that spans exactly 180° of longitude goes the way that it's written.
+- There's at most one note, about the shortened edge that spans the most as it was taken, or the first of those within a billionth of a degree of each other. Holes' edges and closing edges count. It gives the longitudes as they were read, so 350 stays 350, and 180.00000000000006 is 180. A refused input gets no note.
 - An edge from -180 to 180 goes all the way around if the ring runs along the antimeridian to it and back from it, as in a box around the world. Otherwise it has no length.
 - A ring around the globe encloses its smaller side, or the northern one if they tie. With a hole that also goes around, it encloses the belt between the two.
 - A ring that runs along a meridian to a pole and back, as a box around a polar cap does, has no edge there. So a hole can take the pole out of it, whether that hole is written the same way or goes around the pole.

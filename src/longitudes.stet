@@ -1,6 +1,16 @@
 // Stretches of longitude, which may cross the antimeridian.
 import ./sphere { rounding_error, wrap_longitude }
 
+// An edge that spans no more longitude than this goes the way that it's written. The margin is for
+// rounding, since 357.6 - 177.6 comes out as a hair more than 180.
+const half_turn = 180.0 + rounding_error
+
+// Returns the whole turns to take off an edge's eastward step, so that it goes the short way
+// around.
+pub fn surplus_turns(step: F64) -> F64 {
+  if step.abs() > half_turn { (step / 360.0).round() } else { 0.0 }
+}
+
 // `east` is never less than `west`, so it may pass 180.
 pub data Span { west: F64, east: F64 }
 

@@ -10,6 +10,7 @@ import ./outline { Refusal }
 import ./projection
 import ./region { Region }
 import ./report
+import ./shortcut
 
 const command = "choose-projection"
 
@@ -20,9 +21,15 @@ data Options {
 
 Options is cli.Cli { file as "FILE" }
 
-fn advise(source: [u8]) -> Text fails Refusal {
-  measured = extent.measure(Region(geojson.read(source)))
-  report.write(measured, projection.recommend(measured))
+data Advice { report: Text, note: Text? }
+
+fn advise(source: [u8]) -> Advice fails Refusal {
+  outlines = geojson.read(source)
+  measured = extent.measure(Region(outlines))
+  Advice {
+    report: report.write(measured, projection.recommend(measured)),
+    note: shortcut.widest(outlines).map(edge => edge.message()),
+  }
 }
 
 fn complain(exit_code: u8, message: Str) -> u8 {
@@ -33,6 +40,10 @@ fn main() -> u8 {
   options = cli.read<Options>(command) catch e { return cli.report(e) }
   source = io.reader_or_stdin(options.file?.path()).read_all() catch e { return complain(2, "{e}") }
   advice = advise(source) catch refusal { return complain(1, refusal.message()) }
-  io.with_stdout(add => add(advice)) catch e { return complain(3, "the output is incomplete: {e}") }
+  if advice.note is some(note) { Log.line(system.unquoted_line("{command}: note: {note}")) }
+  io.with_stdout(add => add(advice.report)) catch e {
+    return complain(3, "the output is incomplete: {e}")
+  }
+
   0
 }

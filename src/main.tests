@@ -14,6 +14,8 @@ fn with_tool(scene: fn()) {
   scenarios.run(main, autostart: false, files: files, scene)
 }
 
+fn report_for(source: [u8]) -> Text { advise(source).report }
+
 test "the Bering Strait gets a conic, in one piece" with scenarios {
   expected = """
     Recommended: conic (Albers equal-area conic)
@@ -35,10 +37,11 @@ test "the Bering Strait gets a conic, in one piece" with scenarios {
 
     """
 
+  stderr = note(`the polygon of "Bering Strait" (feature 1)`, "165", "-150", "45")
   with_tool(() => {
-    expect run_command("bering") == CommandResult { stdout: expected }
+    expect run_command("bering") == CommandResult { stdout: expected, stderr }
     expect run_command(each("", "-"), input: bering.utf8_lossy())
-      == CommandResult { stdout: expected }
+      == CommandResult { stdout: expected, stderr }
   })
 }
 
@@ -91,7 +94,8 @@ test "a missing file or a wrong option exits with 2" with scenarios {
 }
 
 test "the whole world has no centroid" {
-  advice = advise(`{"type":"Polygon","coordinates":[[[-180,-90],[180,-90],[180,90],[-180,90]]]}`)
+  advice =
+    report_for(`{"type":"Polygon","coordinates":[[[-180,-90],[180,-90],[180,90],[-180,90]]]}`)
   expect advice.contains("Centroid: none, so the reach is from 0° 0°\n")
 }
 
@@ -114,7 +118,7 @@ test "what's printed keeps the rules about candidates and parallels" (
 ) {
   corners = box(F64(west), F64(south), F64(west + width), F64(south + height))
   ring = corners.map(corner => "[{corner.longitude},{corner.latitude}]").join(",")
-  advice = advise(`{"type":"Polygon","coordinates":[[` + ring + "]]}")
+  advice = report_for(`{"type":"Polygon","coordinates":[[` + ring + "]]}")
   [pick, scores, _] = advice.split_text("\n\n").list() else panic("expected three sections")
 
   rows = scores.lines()[1..].map(line => line.words().list())
@@ -150,7 +154,7 @@ fn multipolygon(rings: [List<Point>]) -> Text {
 }
 
 test "the center that's printed is the map's, where that isn't the centroid" {
-  advice = advise(multipolygon([
+  advice = report_for(multipolygon([
     box(100.0, 40.0, 130.0, 50.0),
     box(130.0, 40.0, 250.0, 40.1),
     box(250.0, 40.0, 350.0, 40.1),
@@ -163,7 +167,7 @@ test "the center that's printed is the map's, where that isn't the centroid" {
 test "the center is rounded the same way on its own line and in the parameters" {
   // The centroid's longitude is halfway between two that can be printed.
   west = F64(each(1..40))
-  advice = advise(multipolygon([box(west, 0.0, west + 0.0001, 0.0001)]))
+  advice = report_for(multipolygon([box(west, 0.0, west + 0.0001, 0.0001)]))
   [_, center, parameters, ..] = advice.lines() else panic("expected the pick's lines")
   longitude = center.cut_last(' ').1 else panic("expected a longitude")
   expect parameters.contains("+lon_0={longitude.trim_suffix("°E")} ")
@@ -171,7 +175,7 @@ test "the center is rounded the same way on its own line and in the parameters" 
 
 test "each reach is printed with its own direction" {
   // The centroid is at 0° 0°, and a degree is 111 km.
-  advice = advise(multipolygon([[at(-0.4, -0.1), at(0.3, -0.5), at(0.1, 0.6)]]))
+  advice = report_for(multipolygon([[at(-0.4, -0.1), at(0.3, -0.5), at(0.1, 0.6)]]))
   expect advice.ends_with("By direction: 67 km north, 33 km east, 56 km south, 44 km west\n")
 }
 
@@ -221,7 +225,7 @@ fn islands_json(islands: [Island], edit rng: random.Rng) -> Text {
 }
 
 fn expect_as_modeled(islands: [Island], edit rng: random.Rng) {
-  advice = advise(islands_json(islands, edit rng))
+  advice = report_for(islands_json(islands, edit rng))
   expect advice.replace("+lon_0=-180", "+lon_0=180") == expected_advice(islands)
 }
 
@@ -246,7 +250,7 @@ test "a belt along the equator is cylindrical when its 180 has a rounding error"
   east = 180.00000000000006
   south_side: List<Point> = [at(-180.0, -20.0), at(east, -20.0)]
   north_side = [east, 60.0, -60.0, -180.0].map(longitude => at(longitude, 20.0))
-  advice = advise(multipolygon([south_side + north_side]))
+  advice = report_for(multipolygon([south_side + north_side]))
   expect advice.starts_with("Recommended: cylindrical")
   expect advice.contains("Latitudes: 20°S to 20°N\n")
 }
@@ -273,20 +277,20 @@ test "rounding errors don't change what's printed for a region at the map's edge
   for outer in [copy sides, sides + coast, box(-12.0, south, 12.0, north)] {
     rings = [outer] + lakes
     inexact = rings.map(ring => with_rounding_errors(ring, edit rng))
-    expect advise(polygon_json(inexact)) == advise(polygon_json(rings))
+    expect report_for(polygon_json(inexact)) == report_for(polygon_json(rings))
   }
 }
 
 test "a lake with a corner that strays outside its ring doesn't change the family" {
   lake: List<Point> = [at(12.0, 48.0), at(12.1, 48.0), at(12.05, 33.0)]
-  advice = advise(polygon_json([box(0.0, 40.0, 26.0, 50.0), lake]))
+  advice = report_for(polygon_json([box(0.0, 40.0, 26.0, 50.0), lake]))
   expect advice.starts_with("Recommended: conic")
   expect advice.contains("Latitudes: 40°N to 50°N\n")
 }
 
 test "a belt along the equator is cylindrical when it's written as one cap less another" {
   caps = [box(-180.0, -20.0, 180.0, 90.0), box(-180.0, 20.0, 180.0, 90.0)]
-  advice = advise(polygon_json(caps))
+  advice = report_for(polygon_json(caps))
   expect advice.starts_with("Recommended: cylindrical")
   expect advice.contains("Latitudes: 20°S to 20°N\n")
 }

@@ -2,16 +2,12 @@
 import math { tau }
 import vectors { Vec3, vec3 }
 import extra/space
-import ./longitudes { Span }
+import ./longitudes { Span, surplus_turns }
 import ./seam { Seam }
 import ./sphere { Point, Pole, rounding_error }
 
 // A long edge is measured in pieces of at most this many degrees.
 const longest_piece = 0.5
-
-// An edge that spans no more longitude than this goes the way that it's written. The margin is for
-// rounding, since 357.6 - 177.6 comes out as a hair more than 180.
-const half_turn = 180.0 + rounding_error
 
 // Two areas tie if they differ by less than this share, which allows for rounding.
 const tied_share = 1e-9
@@ -172,9 +168,8 @@ fn unroll(points: [Point]) -> List<Point> {
 
     (before, start) = (corners[(index - 1).floor_mod(corners.size)], corners[index])
     (end, after) = (corners[(index + 1) % corners.size], corners[(index + 2) % corners.size])
-    step = end.longitude - start.longitude
-    if step.abs() > half_turn and not is_full_turn(before, start, end, after) {
-      shift -= 360.0 * (step / 360.0).round()
+    if not is_full_turn(before, start, end, after) {
+      shift -= 360.0 * surplus_turns(end.longitude - start.longitude)
     }
 
     path.push(Point { ..end, longitude: end.longitude + shift })
