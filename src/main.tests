@@ -442,3 +442,47 @@ test "a refused input gets no note" with scenarios {
     expect run_command("", input: input) == CommandResult { exit_code: 1, stderr }
   })
 }
+
+test "the world without Antarctica gets a cylinder" {
+  expect report_for(multipolygon([box(-180.0, -60.0, 180.0, 90.0)])) == """
+    Recommended: cylindrical (cylindrical equal-area)
+    Center: 15°N 0°
+    Parameters: +proj=cea +lon_0=0 +k_0=0.8175 +datum=WGS84 +units=m
+
+    Scores:
+      cylindrical 100
+      azimuthal    80
+      conic         0
+
+    Region:
+      Centroid: 90°N 0°
+      Latitudes: 60°S to 90°N
+      Longitudes: all
+      Reach: 16679 km
+      By direction: 16679 km north, 16679 km east, 16679 km south, 16679 km west
+
+    """
+}
+
+test "a polar region can only get a cylinder if it crosses the equator" {
+  (ring, parameters, scores) = each(
+    (
+      box(-180.0, -2.0, 180.0, 34.0),
+      "+proj=cea +lon_0=0 +k_0=0.9483 ",
+      "  cylindrical 100\n  azimuthal    33\n  conic         0\n",
+    ),
+    (
+      box(-180.0, 0.0, 180.0, 34.0),
+      "+proj=laea +lat_0=90 +lon_0=0 ",
+      "  azimuthal   100\n  conic         0\n  cylindrical   0\n",
+    ),
+    (
+      box(0.0, -10.0, 40.0, 90.0),
+      "+proj=tcea +lat_0=27.3172 +lon_0=20 ",
+      "  cylindrical 100\n  azimuthal    53\n  conic         0\n",
+    ),
+  )
+
+  advice = report_for(multipolygon([ring]))
+  expect advice.contains(parameters) and advice.contains(scores)
+}
