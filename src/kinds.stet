@@ -31,6 +31,8 @@ pub spec fn is_at_pole(bounds: Bounds) -> Bool {
     or (bounds.south == -90.0 and -90.0 <= bounds.north <= 0.0)
 }
 
+pub spec fn is_on_both_sides(bounds: Bounds) -> Bool { bounds.south < 0.0 < bounds.north }
+
 // It stays off the poles, and has a gap of more than a degree of longitude.
 pub spec fn is_at_middle_latitudes(bounds: Bounds) -> Bool {
   (bounds.south + bounds.north).abs() >= 30.0

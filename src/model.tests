@@ -129,7 +129,7 @@ fn rank(islands: [Island], centroid: Point, reaches: [F64]) -> (List<(Text, Int)
   var fits = [1.6 / reaches[0], min(middle / 15.0, 1.0) / half_height, max(normal, transverse)]
   touches_pole = bounds.south == -90.0 or bounds.north == 90.0
   if middle >= 15.0 and (touches_pole or bounds.east - bounds.west >= 359.0) {
-    fits = [1.0, 0.0, 0.0]
+    fits = if bounds.south < 0.0 < bounds.north { [fits[0], 0.0, fits[2]] } else { [1.0, 0.0, 0.0] }
   }
 
   best = fits.max() else panic("expected three fits")

@@ -30,6 +30,11 @@ pub fn score(extent: Extent) -> Scores {
     result.cylindrical == 100 and result.azimuthal < 100 and result.conic < 100
   }
 
+  // A cylinder is never ruled out for a long region that the equator runs through.
+  claim if kinds.is_stretched_east_to_west(extent) and kinds.is_on_both_sides(extent.bounds) {
+    result.cylindrical >= 33
+  }
+
   if is_polar(extent) { return Scores { azimuthal: 100, conic: 0, cylindrical: 0 } }
 
   proof compare_fits(extent)

@@ -133,3 +133,18 @@ test "a narrow region is only polar if it touches the pole" {
 test "a near miss doesn't tie" {
   expect score(measure(region_of([box(0.0, 9.999999, 60.0, 20.0)]))).conic == 99
 }
+
+type PastEquator = Int where 1 <= it <= 60
+
+test "a cap that passes the equator gets the better of a plane and a cylinder" (past: PastEquator) {
+  // It reaches its whole height from the pole, and strays half of that from its middle.
+  (height, middle) = (90 + past, 45.0 - F64(past) / 2.0)
+  (azimuthal, cylindrical) = (1.6 / F64(height), 2.0 / F64(height) * 15.0 / middle)
+  for side in [1.0, -1.0] {
+    scores = score(measure(region_of([box(-180.0, side * F64(-past), 180.0, side * 90.0)])))
+    best = max(azimuthal, cylindrical)
+    expect scores.conic == 0
+    expect F64(scores.azimuthal) == (100.0 * azimuthal / best + 1e-9).floor()
+    expect F64(scores.cylindrical) == (100.0 * cylindrical / best + 1e-9).floor()
+  }
+}
