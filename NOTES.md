@@ -6,7 +6,6 @@
 - **What does a region that's stretched north to south get?** The spec doesn't say. It gets a cylindrical projection in the transverse aspect. No oblique cone or cylinder is offered, so a diagonal region usually gets an azimuthal one.
 - **Is a belt all the way around the globe at middle latitudes conic?** It's stretched east to west, but a cone would split it, so it gets an azimuthal projection.
 - **When are two points distinct?** When their coordinates differ. So `[180, 66]` and `[-180, 66]` are two points, as are two longitudes at a pole, which lets a polar cap be written as a box.
-- **Should the world without Antarctica be cylindrical?** A box around the globe from 60°S to 90°N has its middle at 15°N, so it counts as polar and gets an azimuthal projection. The alternative is to call a region polar only if it stays near one hemisphere.
 - **Should every self-crossing be found?** They're looked for along sampled meridians. A large loop that's narrower than a 32nd of its polygon can get through, and can put the centroid and the map's center far outside the region. The alternative is an exact check of every edge, which is more code and slower.
 - **Should a hole that shares an edge with its ring be refused?** GeoJSON forbids it, and the command doesn't look for it. The hole counts toward the centroid, but the bounds and the reach are still the whole ring's, which can change the family.
 - **Should overlapping polygons be merged?** They aren't, so a file that has both a country and some of its provinces gets a center that's pulled toward those provinces.
@@ -18,7 +17,7 @@
 3. A polygon with fewer than three distinct points is refused by name. No polygon of mine is silently dropped.
 4. A compact, round region gets an azimuthal projection, one stretched east to west at middle latitudes gets a conic, and one along the equator gets a cylindrical projection.
 5. A region that crosses the antimeridian is measured in one piece, as it would be anywhere else, and its map doesn't cut it in two unless it goes all the way around the globe.
-6. A region that contains a pole is measured in one piece, and gets an azimuthal projection if it stays on one side of the equator.
+6. A region that contains a pole is measured in one piece, never gets a conic, and gets an azimuthal projection if it stays on one side of the equator.
 7. If any edge of mine is taken to be shorter than I wrote it, I get a note, unless its ends are on one meridian. Otherwise a good run leaves standard error empty.
 
 ## Other rules
@@ -45,7 +44,7 @@ Geometry:
 
 Choosing:
 - A region is round until its reach is 1.6 times half its span of latitude, or 1.6 times its larger reach east or west.
-- A region is polar if it touches a pole or spans 359° of longitude, and its middle latitude is 15° or more from the equator. The conic and cylindrical families then score 0.
+- A region is polar if it touches a pole or spans 359° of longitude, and its middle latitude is 15° or more from the equator. Its conic then scores 0. So does its cylindrical family, unless it has latitudes on both sides of the equator. Touching the equator isn't enough.
 - A transverse cylinder is only considered if the whole region is within 90° of longitude of its centroid.
 - Scores are rounded down. Ties go to azimuthal, then conic, then cylindrical.
 - The center is the centroid. But if the meridian opposite it is among the region's longitudes, a conic or a normal cylinder is centered on the middle of the region's bounds.

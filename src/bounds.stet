@@ -118,4 +118,6 @@ pub fn Bounds.middle(self) -> Point {
 
 pub fn Bounds.reaches_pole(self) -> Bool { @south == -90.0 or @north == 90.0 }
 
+pub fn Bounds.crosses_equator(self) -> Bool { @south < 0.0 < @north }
+
 pub fn Bounds.circles_globe(self) -> Bool { @longitudes == longitudes.whole_globe }

@@ -31,6 +31,15 @@ pub spec fn is_at_pole(bounds: Bounds) -> Bool {
     or (bounds.south == -90.0 and -90.0 <= bounds.north <= 0.0)
 }
 
+// It reaches a pole. This leaves out a middle that's a hair short of 15°, where the other edge
+// would be within a billionth of a degree of 60°, since such a latitude is read as 60°.
+pub spec fn touches_pole(extent: Extent) -> Bool {
+  (south, north) = (extent.bounds.south, extent.bounds.north)
+  is_measurable(extent)
+    and (south == -90.0 or north == 90.0)
+    and not (30.0 - 9e-10 < (south + north).abs() < 30.0)
+}
+
 pub spec fn is_on_both_sides(bounds: Bounds) -> Bool { bounds.south < 0.0 < bounds.north }
 
 // It stays off the poles, and has a gap of more than a degree of longitude.

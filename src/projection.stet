@@ -3,7 +3,7 @@ import ./bounds { Bounds }
 import ./extent { Extent, measure }
 import ./kinds {
   is_along_equator, is_at_middle_latitudes, is_at_pole, is_polar_region, is_round,
-  is_stretched_east_to_west,
+  is_stretched_east_to_west, touches_pole,
 }
 import ./ranking { Family, Ranking, Scores, winner }
 import ./region { Region }
@@ -71,6 +71,8 @@ pub fn recommend(extent: Extent) -> Recommendation {
   claim if is_stretched_east_to_west(extent) and is_along_equator(extent.bounds) {
     result.projection is :cylinder(_)
   }
+
+  claim if touches_pole(extent) { result.projection is not :albers(_) }
 
   choose(extent, scoring.score(extent))
 }

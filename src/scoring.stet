@@ -4,7 +4,7 @@ part proofs/scoring
 
 import ./extent { Extent }
 import ./kinds
-import ./ranking { Score, Scores }
+import ./ranking { Score, Scores, winner }
 
 // A region counts as round until it reaches this many times as far as it strays from a line. That
 // takes in a square, whose corners are 1.41 times as far as its sides.
@@ -35,7 +35,12 @@ pub fn score(extent: Extent) -> Scores {
     result.cylindrical >= 33
   }
 
-  if is_polar(extent) { return Scores { azimuthal: 100, conic: 0, cylindrical: 0 } }
+  // A region that has a pole in it never gets a conic.
+  claim if kinds.touches_pole(extent) { winner(result) != :conic }
+
+  if is_polar(extent) and not extent.bounds.crosses_equator() {
+    return Scores { azimuthal: 100, conic: 0, cylindrical: 0 }
+  }
 
   proof compare_fits(extent)
   cylindrical = max(normal_fit(extent), transverse_fit(extent))
@@ -54,6 +59,15 @@ fn percentages(azimuthal: F64, conic: F64, cylindrical: F64) -> Scores {
       and is_clearly_less(azimuthal, cylindrical)
       and is_clearly_less(conic, cylindrical) {
     result.cylindrical == 100 and result.azimuthal < 100 and result.conic < 100
+  }
+
+  claim if are_usual and azimuthal <= 3.01 * cylindrical and conic <= 3.01 * cylindrical {
+    result.cylindrical >= 33
+  }
+
+  claim if are_usual and conic == 0.0 { result.conic == 0 }
+  claim if are_usual and is_clearly_less(conic, cylindrical) {
+    result.conic < 100 and (result.azimuthal == 100 or result.cylindrical == 100)
   }
 
   best = max(azimuthal, max(conic, cylindrical))
@@ -75,14 +89,16 @@ pub fn best_aspect(extent: Extent) -> Aspect {
 fn percentage(fit: F64, best: F64) -> Score {
   claim if is_usual(best) and best >= 1e-3 and fit == best { result == 100 }
   claim if is_usual(best) and best >= 1e-3 and is_clearly_less(fit, best) { result < 100 }
+  claim if is_usual(best) and best >= 1e-3 and best <= 3.01 * fit { result >= 33 }
+  claim if is_usual(best) and best >= 1e-3 and fit == 0.0 { result == 0 }
 
   // A whole percentage may have been computed as a hair less, and mustn't lose a point for it.
   percent = (100.0 * (fit / best) + 1e-9).floor()
   percent.to_int(0, 100) else panic("a region has some length and some width")
 }
 
-// A cone or a cylinder would have to tear open a region that's at a pole or all around one. But one
-// that's centered near the equator, such as the whole world, has no better choice.
+// A cone would have to tear open a region that's at a pole or all around one. So would a cylinder,
+// but for one that crosses the equator, such as most of the world, that may be the best there is.
 fn is_polar(extent: Extent) -> Bool {
   claim if kinds.is_at_pole(extent.bounds) { result }
   claim if kinds.is_at_middle_latitudes(extent.bounds) { not result }
@@ -100,7 +116,9 @@ fn azimuthal_fit(extent: Extent) -> F64 { roundness_allowance / extent.reach.far
 fn parallel_fit(extent: Extent) -> F64 { 2.0 / (extent.bounds.north - extent.bounds.south) }
 
 // A cone and a cylinder both follow the parallels, and each fades out in the other's latitudes.
-fn conic_fit(extent: Extent) -> F64 { parallel_fit(extent) * min(remoteness(extent), 1.0) }
+fn conic_fit(extent: Extent) -> F64 {
+  if is_polar(extent) { 0.0 } else { parallel_fit(extent) * min(remoteness(extent), 1.0) }
+}
 
 fn normal_fit(extent: Extent) -> F64 { parallel_fit(extent) / max(remoteness(extent), 1.0) }
 

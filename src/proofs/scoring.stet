@@ -5,7 +5,7 @@ part of scoring
 spec fn is_usual(fit: F64) -> Bool { 0.0 <= fit <= 2e6 }
 
 spec fn is_clearly_less(fit: F64, other: F64) -> Bool {
-  0.0 <= fit < other and fit <= 0.9999 * other
+  0.0 <= fit < other and fit <= 0.99999999998 * other
 }
 
 proof fn compare_fits(extent: Extent) {
@@ -29,4 +29,10 @@ proof fn compare_fits(extent: Extent) {
   claim if kinds.is_measurable(extent) and kinds.is_along_equator(extent.bounds) {
     normal == line and is_clearly_less(conic, line)
   }
+
+  claim if kinds.is_measurable(extent) and kinds.is_on_both_sides(extent.bounds) {
+    line <= 3.01 * normal
+  }
+
+  claim if kinds.touches_pole(extent) { conic == 0.0 or is_clearly_less(conic, normal) }
 }
