@@ -486,3 +486,13 @@ test "a polar region can only get a cylinder if it crosses the equator" {
   advice = report_for(multipolygon([ring]))
   expect advice.contains(parameters) and advice.contains(scores)
 }
+
+test "a polygon with a large, narrow loop is refused" with scenarios {
+  input = `{"type":"Polygon","coordinates":[[[0,0],[20.7,0],[20.7,19],[21.8,19],[21.8,0.1],`
+    + "[40,0.1],[40,0.6],[0,0.6],[0,0]]]}"
+  stderr = "choose-projection: the polygon of the input crosses itself, or has a hole that isn't "
+    + "inside it\n"
+  with_tool(() => {
+    expect run_command("", input: input) == CommandResult { exit_code: 1, stderr }
+  })
+}
