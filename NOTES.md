@@ -6,7 +6,6 @@
 - **What does a region that's stretched north to south get?** The spec doesn't say. It gets a cylindrical projection in the transverse aspect. No oblique cone or cylinder is offered, so a diagonal region usually gets an azimuthal one.
 - **Is a belt all the way around the globe at middle latitudes conic?** It's stretched east to west, but a cone would split it, so it gets an azimuthal projection.
 - **When are two points distinct?** When their coordinates differ. So `[180, 66]` and `[-180, 66]` are two points, as are two longitudes at a pole, which lets a polar cap be written as a box.
-- **Should every self-crossing be found?** They're looked for along sampled meridians. A large loop that's narrower than a 32nd of its polygon can get through, and can put the centroid and the map's center far outside the region. The alternative is an exact check of every edge, which is more code and slower.
 - **Should a hole that shares an edge with its ring be refused?** GeoJSON forbids it, and the command doesn't look for it. The hole counts toward the centroid, but the bounds and the reach are still the whole ring's, which can change the family.
 - **Should overlapping polygons be merged?** They aren't, so a file that has both a country and some of its provinces gets a center that's pulled toward those provinces.
 - **Which hemisphere does a ring along the equator enclose?** The northern one, in either direction. The alternative is to go by its direction. The southern one can be written as a box.
@@ -19,6 +18,7 @@
 5. A region that crosses the antimeridian is measured in one piece, as it would be anywhere else, and its map doesn't cut it in two unless it goes all the way around the globe.
 6. A region that contains a pole is measured in one piece, never gets a conic, and gets an azimuthal projection if it stays on one side of the equator.
 7. If any edge of mine is taken to be shorter than I wrote it, I get a note, unless its ends are on one meridian. Otherwise a good run leaves standard error empty.
+8. A polygon whose tangled parts have more than 5% of the area of the rest is refused by name, wherever they lie and however narrow they are. One with up to 1% isn't refused for them, and a sound one never is.
 
 ## Other rules
 Reading:
@@ -26,8 +26,8 @@ Reading:
 - A coordinate that's within a billionth of a degree of a whole number is read as that number, so 180.00000000000006 is 180.
 - A feature is named by its `name` or `NAME` property, or else its `id`, and always by its number. Only the first problem is reported.
 - A point, a line, a feature with no geometry and an input with no polygons are refused.
-- A polygon is refused if it has no area, or if one of its holes has fewer than three distinct points.
-- A polygon is refused if it crosses itself or has a hole outside it. That's judged along 32 meridians, and one more through each hole that's over 1% of its area, and up to 1% is let through. But a hole whose middle is beyond its ring's longitudes or latitudes is refused however small it is.
+- A polygon is refused if it has no area, as when it's under about a tenth of a millimeter wide on average, or if one of its holes has fewer than three distinct points.
+- A polygon is refused if it crosses itself or has a hole outside it. A place is tangled if the ring winds around it backward or more than once, or if the holes do, or if it's in a hole but not in the ring. Areas are measured on the globe, and the limit is about 2.5% of the rest. But a hole whose middle is beyond its ring's longitudes or latitudes is refused however small it is.
 
 Geometry:
 - The Earth is a sphere. An edge is straight in longitude and latitude, as in GeoJSON.

@@ -2,18 +2,11 @@
 import ./outline { Outline, Refusal, is_degenerate }
 import ./ring { Crossing, Mass, Ring, is_clearly_larger, passes_latitudes }
 import ./sphere { Point, Pole }
+import ./tangle { is_tangled }
 
 // A polygon that's thinner than this on average, in radians, is a line with rounding errors. It's
 // about a tenth of a millimeter.
 const least_width = 1e-11
-
-// Real coastlines often have tiny loops, which do no harm. So a polygon only counts as tangled if
-// more than this share of it is, along these many meridians.
-const most_tangled_share = 0.01
-const sampled_meridians = 32
-
-// A hundred large holes would take up all of a polygon, so a sound one never needs more than this.
-const most_meridians = sampled_meridians + 100
 
 pub type Polygon {
   pub readonly name: Text,
@@ -47,10 +40,12 @@ pub fn Polygon.new(outline: Outline) -> Polygon {
   }
 
   orient_belt(edit polygon.outer, edit polygon.holes)
-  if polygon.is_tangled() { fail Refusal { name: outline.name, problem: :tangled } }
-  if polygon.mass().area <= least_width * polygon.outer.perimeter() {
-    fail Refusal { name: outline.name, problem: :no_area }
+  least_area = least_width * polygon.outer.perimeter()
+  if polygon.has_distant_hole() or is_tangled(polygon.outer, polygon.holes, least_area) {
+    fail Refusal { name: outline.name, problem: :tangled }
   }
+
+  if polygon.mass().area <= least_area { fail Refusal { name: outline.name, problem: :no_area } }
 
   polygon
 }
@@ -131,22 +126,6 @@ pub fn Polygon.encloses(self, point: Point) -> Bool {
   has_latitude(sections_between(@outer.crossings(point.longitude)), point.latitude)
 }
 
-// A twisted ring or a stray hole has parts whose area counts as negative or double, which can put
-// the centroid anywhere.
-fn Polygon.is_tangled(self) -> Bool {
-  if @has_distant_hole() { return true }
-
-  var sound = 0.0, tangled = 0.0
-  for longitude in @meridians_to_sample() {
-    for section in @sections(longitude) {
-      length = section.north - section.south
-      if section.depth == 1.0 { sound += length } else if section.depth != 0.0 { tangled += length }
-    }
-  }
-
-  tangled > most_tangled_share * sound + least_width.to_degrees()
-}
-
 // However small it is, a hole that's beyond its ring's bounds may be an island that would be lost.
 fn Polygon.has_distant_hole(self) -> Bool {
   (span, (south, north)) = (@outer.longitudes(), @outer.latitudes())
@@ -154,20 +133,4 @@ fn Polygon.has_distant_hole(self) -> Bool {
     (low, high) = hole.latitudes()
     not (span.has(hole.longitudes().at(0.5)) and south <= (low + high) / 2.0 <= north)
   })
-}
-
-// A hole that's large enough to matter could lie between two evenly spaced meridians, so it gets
-// one of its own.
-fn Polygon.meridians_to_sample(self) -> List<F64> {
-  span = @outer.longitudes()
-  var meridians = List.filled_by(sampled_meridians, sample => {
-    span.at((F64(sample) + 0.5) / F64(sampled_meridians))
-  })
-
-  for hole in @holes {
-    is_large = hole.mass.area > most_tangled_share * @outer.mass.area
-    if is_large and meridians.size < most_meridians { meridians.push(hole.longitudes().at(0.5)) }
-  }
-
-  meridians
 }

@@ -22,8 +22,8 @@ test "a speck that's written as a hole is refused on any side, and after a sound
   expect with_holes(box(0.0, 0.0, 40.0, 10.0), holes) fails Refusal { problem: :tangled, .. }
 }
 
-test "a large stray hole is refused, even between two of the sampled meridians" {
-  // The polygon is a thin L, and the meridians nearest the hole are 10.625 and 11.875.
+test "a large stray hole is refused, even if it's narrow and within its ring's bounds" {
+  // The polygon is a thin L.
   foot: List<Point> = [at(0.0, 0.0), at(40.0, 0.0), at(40.0, 0.2), at(0.2, 0.2)]
   outer = foot + [at(0.2, 30.0), at(0.0, 30.0)]
   stray = box(10.7, 20.0, 11.8, each(23.0, 20.5))  // 22% or 4% of the area
@@ -52,10 +52,10 @@ test "a tiny loop in a coastline is let through" {
 }
 
 test "up to 1% of a polygon may be tangled, wherever that is" {
-  // The hole sticks out of the box along just one of the sampled meridians.
-  west = F64(each(0..32))
-  (outer, hole_to) = (box(0.0, 0.0, 32.0, 10.0), each(12.9, 13.4))
-  hole = box(west + 0.45, 5.0, west + 0.55, hole_to)
+  // The hole sticks out of the box by 0.99% or 5.01% of the rest.
+  west = F64(each(0..28))
+  (outer, hole_to) = (box(0.0, 0.0, 32.0, 10.0), each(10.71, 13.62))
+  hole = box(west + 0.45, 1.0, west + 4.45, hole_to)
   if hole_to < 13.0 {
     expect with_hole(outer, hole) succeeds
   } else {

@@ -75,6 +75,11 @@ pub fn Ring.holds(self, pole: Pole) -> Bool {
   @pole == pole or @seams.any(found => found.pole == pole)
 }
 
+// Returns its path in the direction that has its inside on the left.
+pub fn Ring.counterclockwise_path(self) -> List<Point> {
+  if @direction > 0.0 { @path.reversed() } else { @path }
+}
+
 pub fn Ring.is_on_seam(self, point: Point) -> Bool { @seams.any(found => found.has(point)) }
 
 // Visits points along the ring, including its corners, that are at most a short piece apart. It

@@ -1,7 +1,5 @@
-import random
 import ./outline { Refusal }
-import ./shapes { as_written, at, with_holes }
-import ./sphere { Point }
+import ./shapes { AnyLongitude, as_written, at, box, region_of, with_hole, with_holes }
 
 // Rings that follow the lines of a grid, so that their areas can be added up a square at a time.
 // A ring is a list of (column, row), and goes along the row from each to the column of the next.
@@ -90,18 +88,36 @@ fn random_grid(lines: Int, rings: [List<(Int, Int)>], edit rng: random.Rng) -> G
   }
 }
 
-test "a polygon is refused if over 5% of it is tangled, and accepted up to 1%" (seed: u64) {
+fn Grid.expect_verdict(self, lean: F64) {
+  (sound, tangled) = @sound_and_tangled()
+  rings = @corners(lean)
+  (outer, holes) = (rings[0], rings[1..])
+
+  // A polygon that's under a tenth of a millimeter wide on average is refused for having no area.
+  least_area = 1e-11 * Ring(outer).perimeter()
+  if tangled > 0.05 * max(sound, least_area) {
+    expect with_holes(outer, holes) fails Refusal { name: "a shape", problem: :tangled }
+  } else if tangled > 0.05 * sound or sound + tangled < 0.9 * least_area {
+    expect with_holes(outer, holes) fails Refusal { name: "a shape", .. }
+  } else if tangled <= 0.01 * sound and sound > 1.1 * least_area {
+    expect with_holes(outer, holes) succeeds
+  }
+}
+
+fn expect_verdicts_on_rings(seed: u64) {
   var rng = random.new(seed)
   for _ in 0..10 {
     grid = random_grid(8, [random_ring(8, 2 + rng.below(6), edit rng)], edit rng)
-    (sound, tangled) = grid.sound_and_tangled()
-    outer = grid.corners([0.0, 0.5, -1e-3][rng.below(3)])[0]
-    if tangled > 0.05 * sound {
-      expect with_holes(outer, []) fails Refusal { name: "a shape", problem: :tangled }
-    } else if tangled <= 0.01 * sound and sound > 0.0 {
-      expect with_holes(outer, []) succeeds
-    }
+    grid.expect_verdict(lean: [0.0, 0.5, -1e-3][rng.below(3)])
   }
+}
+
+test "a polygon is refused if over 5% of it is tangled, and accepted up to 1%" (seed: u64) {
+  expect_verdicts_on_rings(seed)
+}
+
+test "a ring that isn't tangled may still be too thin to have an area" {
+  expect_verdicts_on_rings(4943219367211095069)
 }
 
 test "the same limits hold for holes that twist, overlap or stray" (seed: u64) {
@@ -110,13 +126,69 @@ test "the same limits hold for holes that twist, overlap or stray" (seed: u64) {
     // The outer ring is an L, so a hole can be outside it and still within its bounds.
     outer: List<(Int, Int)> = [(0, 0), (7, 1 + rng.below(7)), (1 + rng.below(6), 7)]
     holes = List.filled_by(1 + rng.below(2), _ => random_ring(8, 2 + rng.below(3), edit rng))
-    grid = random_grid(8, [outer] + holes, edit rng)
-    (sound, tangled) = grid.sound_and_tangled()
-    rings = grid.corners(0.0)
-    if tangled > 0.05 * sound {
-      expect with_holes(rings[0], rings[1..]) fails Refusal { name: "a shape", problem: :tangled }
-    } else if tangled <= 0.01 * sound and sound > 0.0 {
-      expect with_holes(rings[0], rings[1..]) succeeds
+    random_grid(8, [outer] + holes, edit rng).expect_verdict(lean: 0.0)
+  }
+}
+
+type LoopCount = Int where 100 <= it <= 1500
+
+test "the same limits hold for loops that are too many to measure one by one" (
+  west: AnyLongitude,
+  count: LoopCount,
+) {
+  for share in [0.0099, 0.0501] {
+    // The loops hang from the south side of a box, and take up half of its width.
+    (pitch, dip) = (60.0 / F64(count), (2.0 * share * F64(40).to_radians().sin()).asin())
+    loops = List
+      .filled_by(count, index => {
+        left = F64(west) + pitch * F64(index)
+        box(left, -dip.to_degrees(), left + pitch / 2.0, 0.0)
+      })
+      .flat_map(corners => [corners[2], corners[1], corners[0], corners[3]])
+
+    ring = loops + box(F64(west), 0.0, F64(west) + 60.0, 40.0)[1..]
+    if share > 0.05 {
+      expect region_of([ring]) fails Refusal { problem: :tangled, .. }
+    } else {
+      expect region_of([ring]) succeeds
+    }
+  }
+}
+
+test "a twisted hole is refused, even if its reversed half is outside the ring" {
+  hole: List<Point> = [at(2.0, 2.0), at(14.0, 6.5), at(14.0, 3.5), at(2.0, 8.0)]
+  expect with_hole(box(0.0, 0.0, 10.0, 10.0), hole) fails Refusal { problem: :tangled, .. }
+}
+
+test "a loop in a ring around either pole is judged by its area on the globe" {
+  // The loop is 5.7% of the cap at 84°, and 0.94% of the one at 58°.
+  (side, (latitude, is_refused)) = (each(1.0, -1.0), each((84.0, true), (58.0, false)))
+  corners = [
+    (-120.0, 0.0),
+    (0.0, 0.0),
+    (30.0, 0.0),
+    (30.0, -1.8),
+    (0.0, -1.8),
+    (0.0, 0.0),
+    (120.0, 0.0),
+  ]
+  ring = corners.map(((longitude, dip)) => at(longitude, side * (latitude + dip)))
+  written = each(ring, ring.reversed())
+  if is_refused {
+    expect region_of([written]) fails Refusal { problem: :tangled, .. }
+  } else {
+    expect region_of([written]) succeeds
+  }
+}
+
+test "a cap that's centimeters across is accepted, wherever its ring begins" (start: AnyLongitude) {
+  for tenth in 0..10 {
+    for latitude in [89.999999, -89.999999] {
+      ring = List.filled_by(3, third => {
+        at(as_written(F64(start + 120 * third) + F64(tenth) / 10.0), latitude)
+      })
+
+      expect region_of([ring.reversed(), ring]) succeeds
     }
   }
 }

@@ -3,14 +3,19 @@
 import json
 import math
 import os
+import random
 import subprocess
 
 
 def run(geometry):
     with open("region.geojson", "w") as file:
-        json.dump(geometry, file)
+        file.write(json.dumps(geometry))
     command = [os.environ["PROGRAM"], "region.geojson"]
     return subprocess.run(command, capture_output=True, encoding="utf-8", timeout=120)
+
+
+def polygon(ring):
+    return {"type": "Polygon", "coordinates": [ring]}
 
 
 def wrap(longitude):
@@ -31,10 +36,33 @@ def island(column, row):
     return [[[wrap(west), south], [wrap(east), south], [wrap(east), north], [wrap(west), north]]]
 
 
-result = run({"type": "Polygon", "coordinates": [list(coastline(1_000_000))]})
+coast = list(coastline(1_000_000))
+result = run(polygon(coast))
 assert result.returncode == 0, result
+assert result.stderr.startswith("choose-projection: note: "), result
+assert result.stderr.count("\n") == 1, result
 assert result.stdout.startswith("Recommended: conic"), result
 assert "N 180°\nStandard parallels: 41.6333°N and 48.3667°N\n" in result.stdout, result
+
+# Shaking each point makes millions of tiny loops, which are still under 1% of the area.
+rng = random.Random(1)
+shaken = [[x + rng.uniform(-0.005, 0.005), y + rng.uniform(-0.005, 0.005)] for x, y in coast]
+result = run(polygon(shaken))
+assert result.returncode == 0 and result.stdout.startswith("Recommended: conic"), result
+
+# A loop that's 1.5° wide, from the north coast to 89°N, is 6% of the area.
+north = 240_000
+x, y = coast[north]
+loop = [[x, y], [x - 1.5, y], [x - 1.5, 89], [x, 89]]
+result = run(polygon(coast[:north] + loop + coast[north:]))
+assert result.returncode == 1 and "crosses itself" in result.stderr, result
+
+# These cross themselves billions of times.
+scribble = [[rng.uniform(0, 1), rng.uniform(0, 1)] for _ in range(200_000)]
+result = run(polygon(scribble))
+assert result.returncode == 1 and "crosses itself" in result.stderr, result
+result = run(polygon(scribble + scribble[::-1]))
+assert result.returncode == 1 and "encloses no area" in result.stderr, result
 
 islands = [island(column, row) for column in range(1000) for row in range(100)]
 result = run({"type": "MultiPolygon", "coordinates": islands})
