@@ -1,14 +1,7 @@
 # Notes
 
 ## Open questions about the spec
-- **Which input format?** The spec says "polygons in longitude and latitude". The command reads GeoJSON.
-- **Which projection of each family?** The command gives the equal-area one, as a PROJ string, since an analyst usually compares quantities across her map.
-- **What does a region that's stretched north to south get?** The spec doesn't say. It gets a cylindrical projection in the transverse aspect. No oblique cone or cylinder is offered, so a diagonal region usually gets an azimuthal one.
-- **Is a belt all the way around the globe at middle latitudes conic?** It's stretched east to west, but a cone would split it, so it gets an azimuthal projection.
-- **When are two points distinct?** When their coordinates differ. So `[180, 66]` and `[-180, 66]` are two points, as are two longitudes at a pole, which lets a polar cap be written as a box.
-- **Should a hole that shares an edge with its ring be refused?** GeoJSON forbids it, and the command doesn't look for it. The hole counts toward the centroid, but the bounds and the reach are still the whole ring's, which can change the family.
-- **Should overlapping polygons be merged?** They aren't, so a file that has both a country and some of its provinces gets a center that's pulled toward those provinces.
-- **Which hemisphere does a ring along the equator enclose?** The northern one, in either direction. The alternative is to go by its direction. The southern one can be written as a box.
+None.
 
 ## Rules that must always hold
 1. My list of candidates has each of the three families exactly once, in order of score, with the recommended one first.
@@ -22,6 +15,8 @@
 
 ## Other rules
 Reading:
+- The input is GeoJSON.
+- Points are distinct when their coordinates differ. So `[180, 66]` and `[-180, 66]` are two points, as are two longitudes at a pole, which lets a polar cap be written as a box.
 - Longitudes run from -360 to 360, and latitudes from -90 to 90. Altitudes are ignored. The JSON reader takes up to 1 GiB.
 - A coordinate that's within a billionth of a degree of a whole number is read as that number, so 180.00000000000006 is 180.
 - A feature is named by its `name` or `NAME` property, or else its `id`, and always by its number. Only the first problem is reported.
@@ -35,14 +30,18 @@ Geometry:
 - An edge that spans exactly 180° of longitude goes the way that it's written.
 - There's at most one note, about the shortened edge that spans the most as it was taken, or the first of those within a billionth of a degree of each other. Holes' edges and closing edges count. It gives the longitudes as they were read, so 350 stays 350, and 180.00000000000006 is 180. A refused input gets no note.
 - An edge from -180 to 180 goes all the way around if the ring runs along the antimeridian to it and back from it, as in a box around the world. Otherwise it has no length.
-- A ring around the globe encloses its smaller side, or the northern one if they tie. With a hole that also goes around, it encloses the belt between the two.
+- A ring around the globe encloses its smaller side, or the northern one if they tie. So a ring along the equator encloses the north, in either direction, and the south has to be written as a box. With a hole that also goes around, it encloses the belt between the two.
 - A ring that runs along a meridian to a pole and back, as a box around a polar cap does, has no edge there. So a hole can take the pole out of it, whether that hole is written the same way or goes around the pole.
 - Where a hole strays outside its ring and is let through, it doesn't stretch the latitudes or the reach.
-- Where polygons overlap, the overlap counts toward the centroid once for each.
+- Overlapping polygons aren't merged, so the overlap counts toward the centroid once for each.
+- A hole that shares an edge with its ring isn't looked for. It counts toward the centroid, but the bounds and the reach are the whole ring's.
 - The reach in a direction is how far the region extends that way on an azimuthal equidistant map about the centroid. It's measured at the corners, and at least every half degree along each edge. Where an edge passes within a degree or so of the centroid's antipode, that can leave a direction's reach thousands of kilometers short. Holes are only measured if their ring encloses the centroid's antipode. If the region holds the centroid's antipode, every reach is half the globe.
 - A region that's balanced about the globe's center has no centroid, and is measured from the middle of its bounds.
 
 Choosing:
+- The projection is the equal-area one of its family.
+- A region that's stretched north to south gets a transverse cylinder. No oblique cone or cylinder is offered.
+- A belt around the globe at middle latitudes, on one side of the equator, gets an azimuthal projection.
 - A region is round until its reach is 1.6 times half its span of latitude, or 1.6 times its larger reach east or west.
 - A region is polar if it touches a pole or spans 359° of longitude, and its middle latitude is 15° or more from the equator. Its conic then scores 0. So does its cylindrical family, unless it has latitudes on both sides of the equator. Touching the equator isn't enough.
 - A transverse cylinder is only considered if the whole region is within 90° of longitude of its centroid.
