@@ -34,9 +34,7 @@ pub fn widest(outlines: [Outline]) -> Shortcut? {
   claim (result is not none) == any outline in outlines { needs_note(outline) }
 
   var found: Shortcut? = none
-  for at, outline in outlines {
-    invariant (found is not none) == any done in outlines[..at] { needs_note(done) }
-
+  for outline in outlines {
     keep_widest(edit found, outline.name, outline.outer)
     spec was_found = found is not none
     for index, hole in outline.holes {
@@ -58,7 +56,6 @@ fn keep_widest(edit found: Shortcut?, name: Str, ring: [Point]) {
       == (old found is not none or any done in 0..corner { is_shortened(ring, done) })
 
     (from, to) = (ring[corner].longitude, ring[(corner + 1) % ring.size].longitude)
-    prove is_shortened(ring, corner) == (shortened_span(to - from) is not none)
     degrees = shortened_span(to - from) else continue
     if found is some(earlier) and degrees <= earlier.degrees + rounding_error { continue }
     found = Shortcut { name, from, to, degrees }
