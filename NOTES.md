@@ -11,7 +11,7 @@ None.
 5. A region that crosses the antimeridian is measured in one piece, as it would be anywhere else, and its map doesn't cut it in two unless it goes all the way around the globe.
 6. A region that contains a pole is measured in one piece, never gets a conic, and gets an azimuthal projection if it stays on one side of the equator.
 7. If any edge of mine is taken to be shorter than I wrote it, I get a note, unless its ends are on one meridian. Otherwise a good run leaves standard error empty.
-8. A polygon whose tangled parts have more than 5% of the area of the rest is refused by name, wherever they lie and however narrow they are. One with up to 1% isn't refused for them, and a sound one never is.
+8. A polygon whose tangled parts have more than 5% of the area of the rest is refused by name, wherever they lie and however narrow they are. Loops of up to 1% are let through, and a sound polygon is never refused as tangled.
 
 ## Other rules
 Reading:
