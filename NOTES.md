@@ -1,17 +1,19 @@
 # Notes
 
 ## Open questions about the spec
-None.
+- Is an edge that a hole shares with its ring part of the region? A range takes in "whole edges", so it's counted, as it is for the bounds and the reach. The range can then be wider than that of what the hole leaves.
 
 ## Rules that must always hold
 1. My list of candidates has each of the three families exactly once, in order of score, with the recommended one first.
 2. I see standard parallels only for a conic, and the southern one is never north of the other.
 3. A polygon with fewer than three distinct points is refused by name. No polygon of mine is silently dropped.
-4. A compact, round region gets an azimuthal projection, one stretched east to west at middle latitudes gets a conic, and one along the equator gets a cylindrical projection.
+4. A compact, round region gets an azimuthal projection, one stretched east to west at middle latitudes gets a conic, and one along the equator gets a cylindrical projection. With `--keep shape`, it only misses that family if the conformal map is ruled out.
 5. A region that crosses the antimeridian is measured in one piece, as it would be anywhere else, and its map doesn't cut it in two unless it goes all the way around the globe.
-6. A region that contains a pole is measured in one piece, never gets a conic, and gets an azimuthal projection if it stays on one side of the equator.
+6. A region that contains a pole is measured in one piece, never gets a conic, and gets an azimuthal projection if it stays on one side of the equator. With `--keep shape`, it's refused if that azimuthal map is ruled out.
 7. If any edge of mine is taken to be shorter than I wrote it, I get a note, unless its ends are on one meridian. Otherwise a good run leaves standard error empty.
 8. A polygon whose tangled parts have more than 5% of the area of the rest is refused by name, wherever they lie and however narrow they are. Loops of up to 1% are let through, and a sound polygon is never refused as tangled.
+9. No place in my region has a scale outside the range that's printed for a map, and both ends of that range occur there, each to within 0.0001.
+10. I'm never given a conformal map that can't show all of my region.
 
 ## Other rules
 Reading:
@@ -39,7 +41,7 @@ Geometry:
 - A region that's balanced about the globe's center has no centroid, and is measured from the middle of its bounds.
 
 Choosing:
-- The projection is the equal-area one of its family.
+- The projection is the equal-area one of its family, or the conformal one with `--keep shape`.
 - A region that's stretched north to south gets a transverse cylinder. No oblique cone or cylinder is offered.
 - A belt around the globe at middle latitudes, on one side of the equator, gets an azimuthal projection.
 - A region is round until its reach is 1.6 times half its span of latitude, or 1.6 times its larger reach east or west.
@@ -48,4 +50,14 @@ Choosing:
 - Scores are rounded down. Ties go to azimuthal, then conic, then cylindrical.
 - The center is the centroid. But if the meridian opposite it is among the region's longitudes, a conic or a normal cylinder is centered on the middle of the region's bounds.
 - The standard parallels are a sixth of the way in from the region's southern and northern edges.
-- A normal cylinder's `+k_0` is the mean cosine of the region's band of latitudes.
+- An equal-area normal cylinder's `+k_0` is the mean cosine of the region's band of latitudes.
+
+Conformal maps and ranges:
+- A range is a map's least and greatest scale in any direction, over the polygons' insides and whole edges, but not their holes or the gaps between them. It's measured on the sphere, for the parameter string as it's printed.
+- A hole's edge counts toward a range, except where it strays outside its ring. A ring's run along a meridian to a pole and back isn't an edge here either.
+- A conformal map has the center and the parallels of the equal-area map that it replaces. Its `+k_0` is 1 over the square root of least times greatest, for its range with `+k_0=1`.
+- A conformal map is ruled out if its greatest scale is more than 20 times its least. It then has no fit, and the scores are percentages of the best fit that's left. The cylinder's two aspects are judged separately. If no fit is left, the input is refused.
+- The limit of 20 is judged before the scales are rounded.
+- Within about 300 meters of a pole, a normal cylinder's `+k_0` is printed as 0, which shows nothing. Such a Mercator is ruled out, and such an equal-area map "varies more than twentyfold".
+- `--compare` gives each family, in order of score, with the map that it would get as the pick. One whose score is rounded down to 0 has no map.
+- The least distortion is the smallest ratio of the printed scales. Numbers beat "more than twentyfold", and a tie goes to the one listed first, even if all are more than twentyfold.
