@@ -88,6 +88,15 @@ pub fn Ring.for_each_point(self, visit: fn(Point)) {
   for_each_piece(@path, (start, _) => if not @is_on_seam(start) { visit(start) })
 }
 
+// Visits the two ends of each short piece of its edges, which leave out the seams.
+pub fn Ring.for_each_edge_piece(self, visit: fn(Point, Point)) {
+  for_each_piece(@path, (start, end) => {
+    var piece = (start, end)
+    for found in @seams { piece = found.trim(piece.0, piece.1) else return }
+    visit(piece.0, piece.1)
+  })
+}
+
 // Returns the length on the unit sphere.
 pub fn Ring.perimeter(self) -> F64 {
   var total = 0.0

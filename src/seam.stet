@@ -11,6 +11,17 @@ pub fn Seam.has(self, point: Point) -> Bool {
     or (is_on_meridian(point, @longitude) and is_nearer(@pole, point.latitude, @foot))
 }
 
+// Returns what's left of a short piece of its ring without the seam, or none if that's nothing.
+pub fn Seam.trim(self, start: Point, end: Point) -> (Point, Point)? {
+  if @has(start) and @has(end) { return none }
+  if not follows_meridian(start, end) { return (start, end) }
+  (@stop_at_foot(start), @stop_at_foot(end))
+}
+
+fn Seam.stop_at_foot(self, point: Point) -> Point {
+  if @has(point) { Point { ..point, latitude: @foot } } else { point }
+}
+
 fn is_on_meridian(point: Point, longitude: F64) -> Bool {
   wrap_longitude(point.longitude - longitude).abs() < rounding_error
 }

@@ -1,0 +1,58 @@
+// The latitudes that a polygon would lie between if some other point were the north pole.
+//
+// A place's height is the sine of that latitude. Inside a polygon it can only be greatest at the
+// new pole, and least at that pole's antipode, so any other limit is on an edge.
+import vectors { Vec3 }
+import ./polygon { Polygon }
+import ./ring { Ring }
+import ./sphere { Point }
+
+// Returns the southern and northern limits. A polygon is in one piece, so it has a place at each
+// latitude between them.
+pub fn latitudes_about(pole: Point, polygon: Polygon) -> (F64, F64) {
+  outer = edge_heights(pole.to_vector(), polygon.outer)
+  low = -greatest_height(pole.antipode(), polygon, -outer.low)
+  (latitude_at(low), latitude_at(greatest_height(pole, polygon, outer.high)))
+}
+
+fn greatest_height(pole: Point, polygon: Polygon, on_outer_ring: F64) -> F64 {
+  // A hole's edge can only be the highest if the pole is inside the outer ring.
+  if not polygon.encloses(pole) { return on_outer_ring }
+  if polygon.contains(pole) { return 1.0 }
+  var greatest = on_outer_ring
+  for hole in polygon.holes {
+    greatest = max(greatest, edge_heights(pole.to_vector(), hole).high)
+  }
+
+  greatest
+}
+
+// Rounding can put a height a hair past 1.
+fn latitude_at(height: F64) -> F64 { height.clamp(-1.0, 1.0).asin().to_degrees() }
+
+data Heights { low: F64 = 1.0, high: F64 = -1.0 }
+
+fn Heights.add(edit self, height: F64) {
+  @low = min(@low, height)
+  @high = max(@high, height)
+}
+
+fn edge_heights(axis: Vec3<F64>, ring: Ring) -> Heights {
+  var heights = Heights {}
+  ring.for_each_edge_piece((start, end) => {
+    (first, last) = (height_of(axis, start), height_of(axis, end))
+    heights.add(first)
+    heights.add(last)
+
+    // Along so short a piece, the height is within 5e-8 of a parabola. If that turns within the
+    // piece, then that's where the edge does.
+    bulge = height_of(axis, start.toward(end, 0.5)) - (first + last) / 2.0
+    if (last - first).abs() < 4.0 * bulge.abs() {
+      heights.add(height_of(axis, start.toward(end, 0.5 + (last - first) / (8.0 * bulge))))
+    }
+  })
+
+  heights
+}
+
+fn height_of(axis: Vec3<F64>, point: Point) -> F64 { axis.dot(point.to_vector()) }
