@@ -55,75 +55,102 @@ pub fn Projection.parallels(self) -> Parallels? {
   if self is :albers(parallels) { parallels } else { none }
 }
 
+// The map that a family offers for a region.
+pub data Offer { projection: Projection, center: Point }
+
+pub data Offers { azimuthal: Offer, conic: Offer, cylindrical: Offer }
+
+pub fn Offers.of(self, family: Family) -> Offer {
+  match family {
+    :azimuthal => @azimuthal
+    :conic => @conic
+    :cylindrical => @cylindrical
+  }
+}
+
 pub type Recommendation {
   pub readonly ranking: Ranking,
-  pub readonly projection: Projection,
-  pub readonly center: Point,
+  pub readonly offers: Offers,
+  pub readonly pick: Offer,
 }
-  claim @projection.family() == @ranking.candidates[0].family
+  claim @pick.projection.family() == @ranking.candidates[0].family
 
 pub fn recommend(extent: Extent) -> Recommendation {
-  claim if is_at_pole(extent.bounds) or is_round(extent) { result.projection is :lambert_azimuthal }
+  claim if is_at_pole(extent.bounds) or is_round(extent) {
+    result.pick.projection is :lambert_azimuthal
+  }
+
   claim if is_stretched_east_to_west(extent) and is_at_middle_latitudes(extent.bounds) {
-    result.projection is :albers(_)
+    result.pick.projection is :albers(_)
   }
 
   claim if is_stretched_east_to_west(extent) and is_along_equator(extent.bounds) {
-    result.projection is :cylinder(_)
+    result.pick.projection is :cylinder(_)
   }
 
-  claim if touches_pole(extent) { result.projection is not :albers(_) }
+  claim if touches_pole(extent) { result.pick.projection is not :albers(_) }
+  claim if result.pick.projection is :transverse { scoring.best_aspect(extent) == :transverse }
 
-  choose(extent, scoring.score(extent))
+  choose(scoring.score(extent), equal_area_offers(extent, scoring.best_aspect(extent)))
 }
 
 // A region that has a pole in it, and stays on that side of the equator, is always azimuthal.
 pub proof fn polar_region_is_azimuthal(region: Region, pole: Pole) {
   require is_polar_region(region, pole)
 
-  claim if measure(region) returns extent { recommend(extent).projection is :lambert_azimuthal }
+  claim if measure(region) returns extent {
+    recommend(extent).pick.projection is :lambert_azimuthal
+  }
 }
 
-fn choose(extent: Extent, scores: Scores) -> Recommendation {
-  // No family that's passed over has a better score.
-  claim every family: Family { scores.of(family) <= scores.of(result.projection.family()) }
-  claim result.projection.family() == winner(scores)
-  claim if result.projection is :transverse { scoring.best_aspect(extent) == :transverse }
+fn choose(scores: Scores, offers: Offers) -> Recommendation {
+  proved require every family: Family { offers.of(family).projection.family() == family }
 
-  ranking = Ranking(scores)
-  bounds = extent.bounds
-  projection: Projection = match ranking.best() {
-    :azimuthal => :lambert_azimuthal
-    :conic => :albers(Parallels.between(rounded(bounds.south), rounded(bounds.north)))
-    :cylindrical => match scoring.best_aspect(extent) {
-      :normal => :cylinder(rounded(cylinder_scale(bounds)))
-      :transverse => :transverse
-    }
+  // No family that's passed over has a better score.
+  claim every family: Family {
+    scores.of(family) <= scores.of(result.pick.projection.family())
   }
 
-  Recommendation { ranking, projection, center: map_center(extent, projection) }
+  claim result.pick.projection.family() == winner(scores)
+
+  ranking = Ranking(scores)
+  Recommendation { ranking, offers, pick: offers.of(ranking.best()) }
+}
+
+fn equal_area_offers(extent: Extent, aspect: scoring.Aspect) -> Offers {
+  bounds = extent.bounds
+  parallels = Parallels.between(rounded(bounds.south), rounded(bounds.north))
+  Offers {
+    azimuthal: centered(extent, :lambert_azimuthal),
+    conic: centered(extent, :albers(parallels)),
+    cylindrical: match aspect {
+      :normal => centered(extent, :cylinder(rounded(cylinder_scale(bounds))))
+      :transverse => centered(extent, :transverse)
+    },
+  }
 }
 
 // Returns the scale along the equator that keeps shapes true on average: the mean cosine of the
-// latitude, over the area between the bounds.
+// latitude, over the area between the bounds. The differences of sines are written as products,
+// which keep their digits in a tiny region near a pole.
 fn cylinder_scale(bounds: Bounds) -> F64 {
-  (south, north) = (bounds.south.to_radians(), bounds.north.to_radians())
-  integral = (north - south) / 2.0 + ((2.0 * north).sin() - (2.0 * south).sin()) / 4.0
-  integral / (north.sin() - south.sin())
+  (height, middle) =
+    ((bounds.north - bounds.south).to_radians(), bounds.middle().latitude.to_radians())
+  (height + (2.0 * middle).cos() * height.sin()) / (4.0 * middle.cos() * (height / 2.0).sin())
 }
 
 // A cone or a cylinder is cut open along the meridian opposite its center. If that would run
 // through a long, lopsided region, the center moves so that the cut is in the widest gap.
-fn map_center(extent: Extent, projection: Projection) -> Point {
+fn centered(extent: Extent, projection: Projection) -> Offer {
   is_cut = match projection {
     :albers(_) | :cylinder(_) => extent.bounds.longitudes.has(extent.center.longitude + 180.0)
     :lambert_azimuthal | :transverse => false
   }
 
-  if is_cut { extent.bounds.middle() } else { extent.center }
+  Offer { projection, center: if is_cut { extent.bounds.middle() } else { extent.center } }
 }
 
-pub fn Recommendation.parameters(self) -> Text {
+pub fn Offer.parameters(self) -> Text {
   longitude = "+lon_0={plain(rounded(@center.longitude))}"
   origin = "+lat_0={plain(rounded(@center.latitude))} {longitude}"
   specific = match @projection {

@@ -3,7 +3,7 @@ import ./shapes { AnyLongitude, at, box, circle, parallel, region_of }
 fn recommend_for(rings: [List<Point>]) -> Recommendation { recommend(measure(region_of(rings))) }
 
 fn parameters_for(ring: [Point]) -> Text {
-  recommend_for([ring]).parameters().trim_suffix(" +datum=WGS84 +units=m")
+  recommend_for([ring]).pick.parameters().trim_suffix(" +datum=WGS84 +units=m")
 }
 
 test "each projection has its parameters" {
@@ -31,8 +31,25 @@ test "the map isn't cut through a long, lopsided region" (longitude: AnyLongitud
     box(west + 150.0, south, west + 250.0, south + 0.1),
   ])
 
-  expect found.projection.family() == if south < 0.0 { :cylindrical } else { :conic }
-  expect (found.center.longitude - west).floor_mod(360.0).is_near(125.0, 1e-9)
+  expect found.pick.projection.family() == if south < 0.0 { :cylindrical } else { :conic }
+  expect (found.pick.center.longitude - west).floor_mod(360.0).is_near(125.0, 1e-9)
+}
+
+test "each family offers a map with its own center" {
+  offers = recommend_for([
+    box(100.0, 40.0, 130.0, 50.0),
+    box(130.0, 40.0, 250.0, 40.1),
+    box(250.0, 40.0, 350.0, 40.1),
+  ]).offers
+
+  expect offers.conic.center == at(-135.0, 45.0) and offers.cylindrical.center == at(-135.0, 45.0)
+  expect 100.0 < offers.azimuthal.center.longitude < 130.0
+}
+
+test "a cylinder's scale keeps its digits in a tiny region near a pole" {
+  (south, scale) = each((89.9, "0.0017"), (89.99, "0.0002"), (89.9999995, "0"))
+  offers = recommend_for([box(0.0, south, 170.0, south + 1e-7)]).offers
+  expect offers.cylindrical.parameters().starts_with("+proj=cea +lon_0=85 +k_0={scale} ")
 }
 
 type South = Int where -90 <= it <= 89
@@ -48,24 +65,27 @@ test "whatever the region, its projection is usable" (first: Patch, others: List
     box(F64(patch.west), F64(patch.south), F64(patch.west + patch.width), F64(patch.north()))
   }))
 
-  expect found.center.longitude.abs() <= 180.0 and found.center.latitude.abs() <= 90.0
+  expect found.pick.center.longitude.abs() <= 180.0 and found.pick.center.latitude.abs() <= 90.0
   expect found.ranking.candidates[0].score == 100
 
   // PROJ refuses a cone whose parallels are opposite, and a scale of 0.
-  if found.projection is :albers(parallels) { expect (parallels.south + parallels.north).abs() > 1 }
-  if found.projection is :cylinder(scale) { expect 0 < scale <= 1 }
+  if found.pick.projection is :albers(parallels) {
+    expect (parallels.south + parallels.north).abs() > 1
+  }
+
+  if found.pick.projection is :cylinder(scale) { expect 0 < scale <= 1 }
 
   is_north_polar = patches.all(patch => patch.south >= 0) and patches.any(p => p.north() == 90)
   is_south_polar = patches.all(patch => patch.north() <= 0) and patches.any(p => p.south == -90)
-  if is_north_polar or is_south_polar { expect found.projection is :lambert_azimuthal }
+  if is_north_polar or is_south_polar { expect found.pick.projection is :lambert_azimuthal }
 
   // The cut misses the region, unless the region leaves no meridian free.
   is_covered = List.filled_by(360, degree => {
     patches.any(patch => (degree - patch.west).floor_mod(360) < patch.width)
   })
 
-  if found.projection is :albers(_) | :cylinder(_) and is_covered.has(false) {
-    cut = found.center.longitude + 180.0
+  if found.pick.projection is :albers(_) | :cylinder(_) and is_covered.has(false) {
+    cut = found.pick.center.longitude + 180.0
     expect patches.all(patch => (cut - F64(patch.west)).floor_mod(360.0) > F64(patch.width))
   }
 }

@@ -1,7 +1,7 @@
 // The text that the command prints.
 import ./bounds { Bounds }
 import ./extent { Extent }
-import ./projection { Recommendation, Rounded, plain, rounded }
+import ./projection { Offer, Recommendation, Rounded, plain, rounded }
 import ./ranking { Ranking }
 import ./sphere { Point, wrap_longitude }
 
@@ -9,7 +9,7 @@ const kilometers_per_degree = 111.195  // on a sphere with the Earth's mean radi
 
 pub fn write(extent: Extent, recommendation: Recommendation) -> Text {
   sections = [
-    pick_lines(recommendation),
+    pick_lines(recommendation.pick),
     candidate_lines(recommendation.ranking),
     region_lines(extent),
   ]
@@ -17,18 +17,18 @@ pub fn write(extent: Extent, recommendation: Recommendation) -> Text {
   sections.map(lines => lines.join("\n") + "\n").join("\n")
 }
 
-fn pick_lines(recommendation: Recommendation) -> List<Text> {
-  pick = recommendation.projection
+fn pick_lines(offer: Offer) -> List<Text> {
+  pick = offer.projection
   var lines: List<Text> = [
     "Recommended: {pick.family().name} ({pick.title()})",
-    "Center: {place(recommendation.center)}",
+    "Center: {place(offer.center)}",
   ]
 
   if pick.parallels() is some(parallels) {
     lines.push("Standard parallels: {latitude(parallels.south)} and {latitude(parallels.north)}")
   }
 
-  lines.push("Parameters: {recommendation.parameters()}")
+  lines.push("Parameters: {offer.parameters()}")
   lines
 }
 
