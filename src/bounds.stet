@@ -75,7 +75,7 @@ pub fn Bounds.of(region: Region) -> Bounds {
   Bounds { longitudes: longitudes.cover(spans), south, north }
 }
 
-fn latitudes_of(polygon: Polygon) -> (F64, F64) {
+pub fn latitudes_of(polygon: Polygon) -> (F64, F64) {
   claim polygon_lies_between(polygon, result.0, result.1)
   claim result.0 == 90.0 or touches(polygon, :south, result.0)
   claim result.1 == -90.0 or touches(polygon, :north, result.1)
