@@ -8,9 +8,15 @@ import ./sphere { Point }
 const bering: [u8] = embed "../samples/bering.geojson"
 const antarctica: [u8] = embed "../samples/antarctica.geojson"
 const indonesia: [u8] = embed "../samples/indonesia.geojson"
+const russia: [u8] = embed "../samples/russia.geojson"
 
 fn with_tool(scene: fn()) {
-  files = [("bering", bering), ("antarctica", antarctica), ("indonesia", indonesia)]
+  files = [
+    ("bering", bering),
+    ("antarctica", antarctica),
+    ("indonesia", indonesia),
+    ("russia", russia),
+  ]
   scenarios.run(main, autostart: false, files: files, scene)
 }
 
@@ -495,4 +501,56 @@ test "a polygon with a large, narrow loop is refused" with scenarios {
   with_tool(() => {
     expect run_command("", input: input) == CommandResult { exit_code: 1, stderr }
   })
+}
+
+test "a comparison shows that an azimuthal map stretches Russia less than the pick" with scenarios {
+  stdout = """
+    Recommended: conic (Albers equal-area conic)
+    Center: 66.3386°N 92.7233°E
+    Standard parallels: 47.9667°N and 75.0333°N
+    Parameters: +proj=aea +lat_0=66.3386 +lon_0=92.7233 +lat_1=47.9667 +lat_2=75.0333 +datum=WGS84 +units=m
+
+    Scores:
+      conic       100
+      azimuthal    89
+      cylindrical  24
+
+    Region:
+      Centroid: 66.3386°N 92.7233°E
+      Latitudes: 41.2°N to 81.8°N
+      Longitudes: 19.7°E eastward to 169.7°W
+      Reach: 4020 km
+      By direction: 2825 km north, 3832 km east, 1909 km south, 3982 km west
+
+    Comparison:
+      conic: scale 0.8812 to 1.1348
+        +proj=aea +lat_0=66.3386 +lon_0=92.7233 +lat_1=47.9667 +lat_2=75.0333 +datum=WGS84 +units=m
+      azimuthal: scale 0.9507 to 1.0519
+        +proj=laea +lat_0=66.3386 +lon_0=92.7233 +datum=WGS84 +units=m
+      cylindrical: scale 0.2666 to 3.7503
+        +proj=cea +lon_0=92.7233 +k_0=0.5349 +datum=WGS84 +units=m
+      Least distortion: azimuthal
+
+    """
+
+  stderr = note(`polygon 1 of "Russia" (feature 1)`, "-169.7", "178", "12.3")
+  with_tool(() => {
+    expect run_command("--compare russia") == CommandResult { stdout, stderr }
+    expect run_command("russia").stdout == stdout.cut_text("\nComparison:").0
+  })
+}
+
+test "a comparison has words for a scale with no limit, and for a family that scores 0" {
+  input = multipolygon([box(-180.0, -60.0, 180.0, 90.0)])
+  expect advise(input, compare: true).report == report_for(input) + """
+
+    Comparison:
+      cylindrical: scale varies more than twentyfold
+        +proj=cea +lon_0=0 +k_0=0.8175 +datum=WGS84 +units=m
+      azimuthal: scale 0.2588 to 3.8637
+        +proj=laea +lat_0=90 +lon_0=0 +datum=WGS84 +units=m
+      conic: no map
+      Least distortion: azimuthal
+
+    """
 }

@@ -1,5 +1,6 @@
 // The text that the command prints.
 import ./bounds { Bounds }
+import ./comparison { Row }
 import ./extent { Extent }
 import ./projection { Offer, Recommendation, Rounded, plain, rounded }
 import ./ranking { Ranking }
@@ -7,13 +8,14 @@ import ./sphere { Point, wrap_longitude }
 
 const kilometers_per_degree = 111.195  // on a sphere with the Earth's mean radius
 
-pub fn write(extent: Extent, recommendation: Recommendation) -> Text {
-  sections = [
+pub fn write(extent: Extent, recommendation: Recommendation, compared: List<Row>?) -> Text {
+  var sections: List<List<Text>> = [
     pick_lines(recommendation.pick),
     candidate_lines(recommendation.ranking),
     region_lines(extent),
   ]
 
+  if compared is some(rows) { sections.push(comparison_lines(rows)) }
   sections.map(lines => lines.join("\n") + "\n").join("\n")
 }
 
@@ -58,6 +60,23 @@ fn region_lines(extent: Extent) -> List<Text> {
     "  By direction: {distance(reach.north)} north, {distance(reach.east)} east, "
       + "{distance(reach.south)} south, {distance(reach.west)} west",
   ]
+}
+
+fn comparison_lines(rows: [Row]) -> List<Text> {
+  var lines: List<Text> = ["Comparison:"]
+  for row in rows {
+    if row.offer is some(offer) {
+      scale = row.scales.map(scales => "{scales.least} to {scales.greatest}")
+        else "varies more than twentyfold"
+      lines.push("  {row.family.name}: scale {scale}")
+      lines.push("    {offer.parameters()}")
+    } else {
+      lines.push("  {row.family.name}: no map")
+    }
+  }
+
+  lines.push("  Least distortion: {rows[comparison.least_distorted(rows)].family.name}")
+  lines
 }
 
 fn longitude_range(bounds: Bounds) -> Text {
