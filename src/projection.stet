@@ -91,7 +91,8 @@ pub fn recommend(extent: Extent) -> Recommendation {
   claim if touches_pole(extent) { result.pick.projection is not :albers(_) }
   claim if result.pick.projection is :transverse { scoring.best_aspect(extent) == :transverse }
 
-  choose(scoring.score(extent), equal_area_offers(extent, scoring.best_aspect(extent)))
+  scores = scoring.score(extent) else panic("an equal-area azimuthal map always has some fit")
+  choose(scores, equal_area_offers(extent, scoring.best_aspect(extent)))
 }
 
 // A region that has a pole in it, and stays on that side of the equator, is always azimuthal.

@@ -19,58 +19,123 @@ const all_around = 359.0
 // A cylinder touches the globe along the equator, or along a meridian if it's transverse.
 pub type Aspect = normal | transverse
 
-// Each score is a percentage of the best fit. It's rounded down, so a near miss doesn't tie.
-pub fn score(extent: Extent) -> Scores {
-  claim if kinds.is_at_pole(extent.bounds) or kinds.is_round(extent) { result.azimuthal == 100 }
-  claim if kinds.is_stretched_east_to_west(extent) and kinds.is_at_middle_latitudes(extent.bounds) {
-    result.conic == 100 and result.azimuthal < 100
+// The maps that can't show a region, and so have no fit. A cylinder's aspects are judged
+// separately.
+pub data RuledOut {
+  azimuthal: Bool = false,
+  conic: Bool = false,
+  normal: Bool = false,
+  transverse: Bool = false,
+}
+
+// Each score is a percentage of the best fit that's left, and there are none if no fit is. It's
+// rounded down, so a near miss doesn't tie.
+pub fn score(extent: Extent, ruled_out: RuledOut = RuledOut {}) -> Scores? {
+  spec is_long = kinds.is_stretched_east_to_west(extent)
+  claim if (kinds.is_at_pole(extent.bounds) or kinds.is_round(extent)) and not ruled_out.azimuthal {
+    result is some(scores) and scores.azimuthal == 100
   }
 
-  claim if kinds.is_stretched_east_to_west(extent) and kinds.is_along_equator(extent.bounds) {
-    result.cylindrical == 100 and result.azimuthal < 100 and result.conic < 100
+  claim if is_long and kinds.is_at_middle_latitudes(extent.bounds) and not ruled_out.conic {
+    result is some(scores) and scores.conic == 100 and scores.azimuthal < 100
   }
 
-  // A cylinder is never ruled out for a long region that the equator runs through.
-  claim if kinds.is_stretched_east_to_west(extent) and kinds.is_on_both_sides(extent.bounds) {
-    result.cylindrical >= 33
+  claim if is_long and kinds.is_along_equator(extent.bounds) and not ruled_out.normal {
+    result is some(scores)
+      and scores.cylindrical == 100
+      and scores.azimuthal < 100
+      and scores.conic < 100
   }
 
-  // A region that has a pole in it never gets a conic.
-  claim if kinds.touches_pole(extent) { winner(result) != :conic }
+  // A pole never rules out the cylinder for a long region that the equator runs through.
+  claim if is_long and kinds.is_on_both_sides(extent.bounds) and not ruled_out.normal {
+    result is some(scores) and scores.cylindrical >= 33
+  }
+
+  // A region that has a pole in it never gets a conic while a cylinder is left.
+  claim if kinds.touches_pole(extent) and not ruled_out.normal and result is some(scores) {
+    winner(scores) != :conic
+  }
+
+  // What a pole rules out stays ruled out, and a map that's ruled out scores nothing.
+  claim if kinds.is_at_pole(extent.bounds) and ruled_out.azimuthal { result is none }
+  claim if result is some(scores) {
+    not (ruled_out.azimuthal and scores.azimuthal > 0)
+      and not (ruled_out.conic and scores.conic > 0)
+      and not (ruled_out.has(best_aspect(extent, ruled_out)) and scores.cylindrical > 0)
+  }
 
   if is_polar(extent) and not extent.bounds.crosses_equator() {
+    if ruled_out.azimuthal { return none }
     return Scores { azimuthal: 100, conic: 0, cylindrical: 0 }
   }
 
   proof compare_fits(extent)
-  cylindrical = max(normal_fit(extent), transverse_fit(extent))
-  percentages(azimuthal_fit(extent), conic_fit(extent), cylindrical)
+  fits = fits_left(extent, ruled_out)
+  percentages(fits.azimuthal, fits.conic, max(fits.normal, fits.transverse))
 }
 
-fn percentages(azimuthal: F64, conic: F64, cylindrical: F64) -> Scores {
-  spec are_usual =
-    is_usual(azimuthal) and is_usual(conic) and is_usual(cylindrical) and azimuthal >= 1e-3
-  claim if are_usual and conic <= azimuthal and cylindrical <= azimuthal { result.azimuthal == 100 }
-  claim if are_usual and is_clearly_less(azimuthal, conic) and cylindrical <= conic {
-    result.conic == 100 and result.azimuthal < 100
+pub spec fn RuledOut.has(self, aspect: Aspect) -> Bool {
+  if aspect == :normal { @normal } else { @transverse }
+}
+
+data Fits { azimuthal: F64, conic: F64, normal: F64, transverse: F64 }
+
+fn fits_left(extent: Extent, ruled_out: RuledOut) -> Fits {
+  Fits {
+    azimuthal: if ruled_out.azimuthal { 0.0 } else { azimuthal_fit(extent) },
+    conic: if ruled_out.conic { 0.0 } else { conic_fit(extent) },
+    normal: if ruled_out.normal { 0.0 } else { normal_fit(extent) },
+    transverse: if ruled_out.transverse { 0.0 } else { transverse_fit(extent) },
+  }
+}
+
+fn percentages(azimuthal: F64, conic: F64, cylindrical: F64) -> Scores? {
+  spec are_usual = is_usual(azimuthal)
+    and is_usual(conic)
+    and is_usual(cylindrical)
+    and (azimuthal >= 1e-3 or conic >= 1e-3 or cylindrical >= 1e-3)
+  claim if are_usual { result is not none }
+  claim if result is some(scores)
+      and are_usual
+      and conic <= azimuthal
+      and cylindrical <= azimuthal {
+    scores.azimuthal == 100
   }
 
-  claim if are_usual
+  claim if result is some(scores)
+      and are_usual
+      and is_clearly_less(azimuthal, conic)
+      and cylindrical <= conic {
+    scores.conic == 100 and scores.azimuthal < 100
+  }
+
+  claim if result is some(scores)
+      and are_usual
       and is_clearly_less(azimuthal, cylindrical)
       and is_clearly_less(conic, cylindrical) {
-    result.cylindrical == 100 and result.azimuthal < 100 and result.conic < 100
+    scores.cylindrical == 100 and scores.azimuthal < 100 and scores.conic < 100
   }
 
-  claim if are_usual and azimuthal <= 3.01 * cylindrical and conic <= 3.01 * cylindrical {
-    result.cylindrical >= 33
+  claim if result is some(scores)
+      and are_usual
+      and azimuthal <= 3.01 * cylindrical
+      and conic <= 3.01 * cylindrical {
+    scores.cylindrical >= 33
   }
 
-  claim if are_usual and conic == 0.0 { result.conic == 0 }
-  claim if are_usual and is_clearly_less(conic, cylindrical) {
-    result.conic < 100 and (result.azimuthal == 100 or result.cylindrical == 100)
+  claim if result is some(scores) and are_usual and is_clearly_less(conic, cylindrical) {
+    scores.conic < 100 and (scores.azimuthal == 100 or scores.cylindrical == 100)
+  }
+
+  claim if result is some(scores) {
+    not (azimuthal == 0.0 and scores.azimuthal > 0)
+      and not (conic == 0.0 and scores.conic > 0)
+      and not (cylindrical == 0.0 and scores.cylindrical > 0)
   }
 
   best = max(azimuthal, max(conic, cylindrical))
+  if best == 0.0 { return none }
   Scores {
     azimuthal: percentage(azimuthal, best),
     conic: percentage(conic, best),
@@ -78,19 +143,22 @@ fn percentages(azimuthal: F64, conic: F64, cylindrical: F64) -> Scores {
   }
 }
 
-pub fn best_aspect(extent: Extent) -> Aspect {
-  claim if kinds.is_stretched_east_to_west(extent) and kinds.is_along_equator(extent.bounds) {
+pub fn best_aspect(extent: Extent, ruled_out: RuledOut = RuledOut {}) -> Aspect {
+  claim if kinds.is_stretched_east_to_west(extent)
+      and kinds.is_along_equator(extent.bounds)
+      and not ruled_out.normal {
     result == :normal
   }
 
-  if transverse_fit(extent) > normal_fit(extent) { :transverse } else { :normal }
+  fits = fits_left(extent, ruled_out)
+  if fits.transverse > fits.normal { :transverse } else { :normal }
 }
 
 fn percentage(fit: F64, best: F64) -> Score {
   claim if is_usual(best) and best >= 1e-3 and fit == best { result == 100 }
   claim if is_usual(best) and best >= 1e-3 and is_clearly_less(fit, best) { result < 100 }
   claim if is_usual(best) and best >= 1e-3 and best <= 3.01 * fit { result >= 33 }
-  claim if is_usual(best) and best >= 1e-3 and fit == 0.0 { result == 0 }
+  claim if fit == 0.0 { result == 0 }
 
   // A whole percentage may have been computed as a hair less, and mustn't lose a point for it.
   percent = (100.0 * (fit / best) + 1e-9).floor()

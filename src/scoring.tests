@@ -4,7 +4,9 @@ import ./region { Region }
 import ./shapes { AnyLongitude, at, box, circle, parallel, region_of, with_hole }
 import ./sphere { Point }
 
-fn pick(region: Region) -> Family { Ranking(score(measure(region))).best() }
+fn scores_of(region: Region) -> Scores { score(measure(region)) else panic("expected a fit") }
+
+fn pick(region: Region) -> Family { Ranking(scores_of(region)).best() }
 
 // Returns a box whose width on the ground is `stretch` times its height.
 fn strip(longitude: Int, latitude: Int, height: F64, stretch: F64) -> Region {
@@ -71,7 +73,7 @@ test "a region at a pole or all around one is azimuthal, however it's stretched"
     with_hole(parallel(-60.0), parallel(-65.0)),
   )
 
-  expect score(measure(region)) == Scores { azimuthal: 100, conic: 0, cylindrical: 0 }
+  expect scores_of(region) == Scores { azimuthal: 100, conic: 0, cylindrical: 0 }
 }
 
 test "the tropics and the whole world are cylindrical" {
@@ -82,13 +84,12 @@ test "the tropics and the whole world are cylindrical" {
 
 test "the scores of a small box can be worked out by hand" {
   // It strays 0.1 from its parallel and 0.2 from its meridian, and reaches 0.2236.
-  expect score(measure(strip(0, 20, 0.2, 2.0)))
-    == Scores { azimuthal: 71, conic: 100, cylindrical: 75 }
+  expect scores_of(strip(0, 20, 0.2, 2.0)) == Scores { azimuthal: 71, conic: 100, cylindrical: 75 }
 }
 
 test "a score that's a whole percentage isn't rounded down to the one below" {
   // Its middle latitude is 62.5°, and 15 is 24% of that.
-  expect score(measure(region_of([box(0.0, 61.0, 40.0, 64.0)]))).cylindrical == 24
+  expect scores_of(region_of([box(0.0, 61.0, 40.0, 64.0)])).cylindrical == 24
 }
 
 test "a polar region is azimuthal even if its file stops just short of the pole and of 180" {
@@ -100,7 +101,7 @@ test "a transverse cylinder is scored by the larger of the reaches east and west
   // The centroid is a third of the way from the long side to the tip. So this strays 0.2 from its
   // meridian and 0.5 from its parallel, and reaches 0.51.
   tip = at(each(0.3, -0.3), 0.0)
-  expect score(measure(region_of([[at(0.0, -0.5), at(0.0, 0.5), tip]])))
+  expect scores_of(region_of([[at(0.0, -0.5), at(0.0, 0.5), tip]]))
     == Scores { azimuthal: 62, conic: 0, cylindrical: 100 }
 }
 
@@ -131,7 +132,7 @@ test "a narrow region is only polar if it touches the pole" {
 }
 
 test "a near miss doesn't tie" {
-  expect score(measure(region_of([box(0.0, 9.999999, 60.0, 20.0)]))).conic == 99
+  expect scores_of(region_of([box(0.0, 9.999999, 60.0, 20.0)])).conic == 99
 }
 
 type PastEquator = Int where 1 <= it <= 60
@@ -141,10 +142,34 @@ test "a cap that passes the equator gets the better of a plane and a cylinder" (
   (height, middle) = (90 + past, 45.0 - F64(past) / 2.0)
   (azimuthal, cylindrical) = (1.6 / F64(height), 2.0 / F64(height) * 15.0 / middle)
   for side in [1.0, -1.0] {
-    scores = score(measure(region_of([box(-180.0, side * F64(-past), 180.0, side * 90.0)])))
+    scores = scores_of(region_of([box(-180.0, side * F64(-past), 180.0, side * 90.0)]))
     best = max(azimuthal, cylindrical)
     expect scores.conic == 0
     expect F64(scores.azimuthal) == (100.0 * azimuthal / best + 1e-9).floor()
     expect F64(scores.cylindrical) == (100.0 * cylindrical / best + 1e-9).floor()
   }
+}
+
+test "a map that's ruled out has no fit, and the scores are percentages of what's left" {
+  // Its fits are 7.15 for a plane, 10 for a cone, 7.5 for a cylinder and 5 for a transverse one.
+  extent = measure(strip(0, 20, 0.2, 2.0))
+  expect score(extent, RuledOut { conic: true })
+    == Scores { azimuthal: 95, conic: 0, cylindrical: 100 }
+  expect score(extent, RuledOut { azimuthal: true, transverse: true })
+    == Scores { azimuthal: 0, conic: 100, cylindrical: 75 }
+  expect score(extent, RuledOut { azimuthal: true, conic: true, normal: true, transverse: true })
+    is none
+}
+
+test "a cylinder's other aspect takes the place of one that's ruled out" {
+  (wide, tall) = (measure(strip(0, 20, 0.2, 2.0)), measure(strip(0, 20, 0.2, 0.5)))
+  expect best_aspect(wide, RuledOut { normal: true }) == :transverse
+  expect score(wide, RuledOut { normal: true })?.cylindrical == 49
+  expect best_aspect(tall) == :transverse
+  expect best_aspect(tall, RuledOut { transverse: true }) == :normal
+}
+
+test "what a pole rules out doesn't come back when nothing else is left" {
+  expect score(measure(band(10.0, 20.0, 359.0)), RuledOut { azimuthal: true }) is none
+  expect score(measure(band(-2.0, 34.0, 359.0)), RuledOut { azimuthal: true, normal: true }) is none
 }
