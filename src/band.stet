@@ -5,14 +5,14 @@
 import vectors { Vec3 }
 import ./polygon { Polygon }
 import ./ring { Ring }
-import ./sphere { Point }
+import ./sphere { Point, latitude_from_sine }
 
 // Returns the southern and northern limits. A polygon is in one piece, so it has a place at each
 // latitude between them.
 pub fn latitudes_about(pole: Point, polygon: Polygon) -> (F64, F64) {
   outer = edge_heights(pole.to_vector(), polygon.outer)
   low = -greatest_height(pole.antipode(), polygon, -outer.low)
-  (latitude_at(low), latitude_at(greatest_height(pole, polygon, outer.high)))
+  (latitude_from_sine(low), latitude_from_sine(greatest_height(pole, polygon, outer.high)))
 }
 
 fn greatest_height(pole: Point, polygon: Polygon, on_outer_ring: F64) -> F64 {
@@ -26,9 +26,6 @@ fn greatest_height(pole: Point, polygon: Polygon, on_outer_ring: F64) -> F64 {
 
   greatest
 }
-
-// Rounding can put a height a hair past 1.
-fn latitude_at(height: F64) -> F64 { height.clamp(-1.0, 1.0).asin().to_degrees() }
 
 data Heights { low: F64 = 1.0, high: F64 = -1.0 }
 

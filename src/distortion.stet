@@ -19,10 +19,16 @@ pub data Range { least: F64, greatest: F64 }
 pub fn range(region: Region, offer: Offer) -> Range? {
   claim if result is some(found) { 0.0 < found.least and found.greatest <= 20.0 * found.least }
 
-  // An equal-area map shrinks a place one way as much as it stretches it the other.
+  // A conformal map's scale is the same in every direction. An equal-area map shrinks a place one
+  // way as much as it stretches it the other.
   along = range_along_parallels(region, offer)
   greatest = max(along.greatest, 1.0 / along.least)
-  found = Range { least: 1.0 / greatest, greatest }
+  found = if offer.projection.is_conformal() {
+    along
+  } else {
+    Range { least: 1.0 / greatest, greatest }
+  }
+
   if 0.0 < found.least and found.greatest <= widest_ratio * found.least { found } else { none }
 }
 
@@ -47,9 +53,10 @@ fn latitudes_about_axis(offer: Offer, polygon: Polygon) -> (F64, F64) {
   (longitude, latitude) =
     (float(rounded(offer.center.longitude)), float(rounded(offer.center.latitude)))
   match offer.projection {
-    :lambert_azimuthal => band.latitudes_about(Point { longitude, latitude }, polygon)
-    :albers(_) | :cylinder(_) => bounds.latitudes_of(polygon)
-    :transverse =>
+    :lambert_azimuthal | :stereographic(_) =>
+      band.latitudes_about(Point { longitude, latitude }, polygon)
+    :albers(_) | :cylinder(_) | :lambert_conic(_) | :mercator(_) => bounds.latitudes_of(polygon)
+    :transverse | :transverse_mercator(_) =>
       band.latitudes_about(Point { longitude: longitude + 90.0, latitude: 0.0 }, polygon)
   }
 }
@@ -64,21 +71,41 @@ fn scale_along(projection: Projection, latitude: F64) -> F64 {
       excess = sine_difference(latitude, south) * sine_difference(latitude, north)
       (1.0 + excess / cos(latitude).powi(2)).sqrt()
     }
-    :cylinder(scale) => float(scale) / cos(latitude)
+    :cylinder(scale) | :mercator(scale) | :transverse_mercator(scale) =>
+      float(scale) / cos(latitude)
     :transverse => 1.0 / cos(latitude)
+    :stereographic(scale) => float(scale) / cos((90.0 - latitude) / 2.0).powi(2)
+    :lambert_conic(parallels) => {
+      // Toward the cone's tip, the scale has no limit, but may grow too slowly to come out as huge.
+      if latitude.abs() == 90.0 { return F64.infinity() }
+      south = float(parallels.south)
+      rise = isometric(latitude) - isometric(south)
+      cos(south) / cos(latitude) * (-cone_constant(parallels) * rise).exp()
+    }
   }
 }
 
 fn latitude_of_least_scale(projection: Projection) -> F64 {
   match projection {
-    :lambert_azimuthal => 90.0
+    :lambert_azimuthal | :stereographic(_) => 90.0
     :albers(parallels) => {
       (south, north) = degrees_of(parallels)
       sin((south + north) / 2.0).atan2((cos(south) * cos(north)).sqrt()).to_degrees()
     }
-    :cylinder(_) | :transverse => 0.0
+    :lambert_conic(parallels) => sphere.latitude_from_sine(cone_constant(parallels))
+    :cylinder(_) | :transverse | :mercator(_) | :transverse_mercator(_) => 0.0
   }
 }
+
+// Returns how far a conformal conic's meridians fan out, as a share of their angle on the globe.
+fn cone_constant(parallels: Parallels) -> F64 {
+  (south, north) = degrees_of(parallels)
+  if south == north { return sin(south) }
+  (cos(south) / cos(north)).ln() / (isometric(north) - isometric(south))
+}
+
+// Returns the isometric latitude, which is the distance from the equator on a Mercator map.
+fn isometric(latitude: F64) -> F64 { latitude.to_radians().tan().asinh() }
 
 fn degrees_of(parallels: Parallels) -> (F64, F64) {
   (float(parallels.south), float(parallels.north))

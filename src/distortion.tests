@@ -69,12 +69,21 @@ fn expect_range_as_drawn(boxes: [(Point, Point)]) {
 
   recommendation = recommend(measure(region))
   for candidate in recommendation.ranking.candidates.filter(candidate => candidate.score > 0) {
-    offer = recommendation.offers.of(candidate.family)
-    (least, greatest) = search_boxes(boxes, Proj(offer.parameters()))
-    if range(region, offer) is some(found) {
-      expect found.least.is_near(least, 1e-6) and found.greatest.is_near(greatest, 1e-6)
-    } else {
-      expect greatest > 20.0 * least
+    equal_area = recommendation.offers.of(candidate.family)
+    conformal: Projection = match equal_area.projection {
+      :albers(parallels) => :lambert_conic(parallels)
+      :cylinder(_) => :mercator(0.75)
+      :transverse => :transverse_mercator(0.75)
+      else => :stereographic(0.75)
+    }
+
+    for offer in [equal_area, Offer { ..equal_area, projection: conformal }] {
+      (least, greatest) = search_boxes(boxes, Proj(offer.parameters()))
+      if range(region, offer) is some(found) {
+        expect found.least.is_near(least, 1e-6) and found.greatest.is_near(greatest, 1e-6)
+      } else {
+        expect greatest > 20.0 * least
+      }
     }
   }
 }

@@ -1,5 +1,6 @@
 // A stand-in for PROJ on the sphere, which reads a parameter string as it's printed. It finds a
 // scale by drawing nearby points, so it shares no formula with the program. Keep it that way.
+import math { pi }
 import ./sphere { Point }
 
 // The angles are in radians.
@@ -42,9 +43,20 @@ fn Proj.draw(self, east: F64, north: F64) -> (F64, F64) {
     }
     "cea" => (@k_0 * east, z / @k_0)
     "tcea" => (y, z.atan2(x))
+    "stere" => (2.0 * @k_0 * y / (1.0 + forward), 2.0 * @k_0 * up / (1.0 + forward))
+    "lcc" => {
+      (first, second) = (cone_tangent(@lat_1), cone_tangent(@lat_2))
+      n = (@lat_1.cos() / @lat_2.cos()).ln() / (second / first).ln()
+      radius = @lat_1.cos() / n * (first / cone_tangent(north)).pow(n)
+      (radius * (n * east).sin(), -radius * (n * east).cos())
+    }
+    "merc" => (@k_0 * east, @k_0 * z.atanh())
+    "tmerc" => (@k_0 * y.atanh(), @k_0 * z.atan2(x))
     else => panic("expected a known projection")
   }
 }
+
+fn cone_tangent(latitude: F64) -> F64 { (pi / 4.0 + latitude / 2.0).tan() }
 
 // Returns the least and the greatest scale at a point: the axes of Tissot's indicatrix.
 pub fn Proj.scales_at(self, point: Point) -> (F64, F64) {

@@ -1,4 +1,4 @@
-// The recommended projection, and its parameters for PROJ. Each one is equal-area.
+// The recommended projection, and its parameters for PROJ.
 import ./bounds { Bounds }
 import ./extent { Extent, measure }
 import ./kinds {
@@ -30,13 +30,26 @@ fn Parallels.between(edge: Rounded, other_edge: Rounded) -> Parallels {
   Parallels { south: south + inset, north: north - inset }
 }
 
-pub type Projection = lambert_azimuthal | albers(Parallels) | cylinder(scale: Rounded) | transverse
+// The first four are equal-area, and the rest are the conformal maps that stand in for them.
+pub type Projection =
+  | lambert_azimuthal
+  | albers(Parallels)
+  | cylinder(scale: Rounded)
+  | transverse
+  | stereographic(scale: Rounded)
+  | lambert_conic(Parallels)
+  | mercator(scale: Rounded)
+  | transverse_mercator(scale: Rounded)
+
+pub fn Projection.is_conformal(self) -> Bool {
+  self is :stereographic(_) | :lambert_conic(_) | :mercator(_) | :transverse_mercator(_)
+}
 
 pub fn Projection.family(self) -> Family {
   match self {
-    :lambert_azimuthal => :azimuthal
-    :albers(_) => :conic
-    :cylinder(_) | :transverse => :cylindrical
+    :lambert_azimuthal | :stereographic(_) => :azimuthal
+    :albers(_) | :lambert_conic(_) => :conic
+    :cylinder(_) | :transverse | :mercator(_) | :transverse_mercator(_) => :cylindrical
   }
 }
 
@@ -46,13 +59,17 @@ pub fn Projection.title(self) -> Str {
     :albers(_) => "Albers equal-area conic"
     :cylinder(_) => "cylindrical equal-area"
     :transverse => "transverse cylindrical equal-area"
+    :stereographic(_) => "stereographic"
+    :lambert_conic(_) => "Lambert conformal conic"
+    :mercator(_) => "Mercator"
+    :transverse_mercator(_) => "transverse Mercator"
   }
 }
 
 pub fn Projection.parallels(self) -> Parallels? {
   claim (result is not none) == (@family() == :conic)
 
-  if self is :albers(parallels) { parallels } else { none }
+  if self is :albers(parallels) | :lambert_conic(parallels) { parallels } else { none }
 }
 
 // The map that a family offers for a region.
@@ -144,8 +161,9 @@ fn cylinder_scale(bounds: Bounds) -> F64 {
 // through a long, lopsided region, the center moves so that the cut is in the widest gap.
 fn centered(extent: Extent, projection: Projection) -> Offer {
   is_cut = match projection {
-    :albers(_) | :cylinder(_) => extent.bounds.longitudes.has(extent.center.longitude + 180.0)
-    :lambert_azimuthal | :transverse => false
+    :albers(_) | :cylinder(_) | :lambert_conic(_) | :mercator(_) =>
+      extent.bounds.longitudes.has(extent.center.longitude + 180.0)
+    :lambert_azimuthal | :transverse | :stereographic(_) | :transverse_mercator(_) => false
   }
 
   Offer { projection, center: if is_cut { extent.bounds.middle() } else { extent.center } }
@@ -156,13 +174,18 @@ pub fn Offer.parameters(self) -> Text {
   origin = "+lat_0={plain(rounded(@center.latitude))} {longitude}"
   specific = match @projection {
     :lambert_azimuthal => "+proj=laea {origin}"
-    :albers(parallels) =>
-      "+proj=aea {origin} +lat_1={plain(parallels.south)} +lat_2={plain(parallels.north)}"
+    :albers(parallels) => "+proj=aea {origin} {parallels.parameters()}"
     :cylinder(scale) => "+proj=cea {longitude} +k_0={plain(scale)}"
     :transverse => "+proj=tcea {origin}"
+    :stereographic(scale) => "+proj=stere {origin} +k_0={plain(scale)}"
+    :lambert_conic(parallels) => "+proj=lcc {origin} {parallels.parameters()}"
+    :mercator(scale) => "+proj=merc {longitude} +k_0={plain(scale)}"
+    :transverse_mercator(scale) => "+proj=tmerc {origin} +k_0={plain(scale)}"
   }
 
   "{specific} +datum=WGS84 +units=m"
 }
+
+fn Parallels.parameters(self) -> Text { "+lat_1={plain(@south)} +lat_2={plain(@north)}" }
 
 pub fn plain(number: Rounded) -> Text { number.text().without_trailing_zeros() }

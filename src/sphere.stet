@@ -22,6 +22,9 @@ pub fn wrap_longitude(longitude: F64) -> F64 {
   180.0 - (180.0 - longitude).floor_mod(360.0)
 }
 
+// Rounding can put a sine a hair past 1.
+pub fn latitude_from_sine(sine: F64) -> F64 { sine.clamp(-1.0, 1.0).asin().to_degrees() }
+
 // Returns the unit vector whose z is toward the north pole, and whose x is toward longitude 0.
 pub fn Point.to_vector(self) -> Vec3<F64> {
   around = space.direction_from_degrees(@longitude)
