@@ -23,7 +23,7 @@ pub fn rows(region: Region, recommendation: Recommendation) -> List<Row> {
   recommendation.ranking.candidates.map(candidate => {
     family = candidate.family
     if candidate.score == 0 { return Row { family, offer: none, scales: none } }
-    offer = recommendation.offers.of(family)
+    offer = recommendation.offers.of(family) else panic("a family that scores has a map")
     scales = distortion.range(region, offer)
       .map(range => Scales { least: rounded(range.least), greatest: rounded(range.greatest) })
 

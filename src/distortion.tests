@@ -6,7 +6,8 @@ import ./ranking { Family }
 import ./shapes { at, box, region_of }
 
 fn printed_range(region: Region, family: Family) -> Text {
-  found = range(region, recommend(measure(region)).offers.of(family)) else return "none"
+  offer = recommend(measure(region)).offers.of(family) else panic("expected a map")
+  found = range(region, offer) else return "none"
   "{found.least.to_fixed(4)} to {found.greatest.to_fixed(4)}"
 }
 
@@ -69,7 +70,7 @@ fn expect_range_as_drawn(boxes: [(Point, Point)]) {
 
   recommendation = recommend(measure(region))
   for candidate in recommendation.ranking.candidates.filter(candidate => candidate.score > 0) {
-    equal_area = recommendation.offers.of(candidate.family)
+    equal_area = recommendation.offers.of(candidate.family) else panic("expected a map")
     conformal: Projection = match equal_area.projection {
       :albers(parallels) => :lambert_conic(parallels)
       :cylinder(_) => :mercator(0.75)

@@ -75,9 +75,10 @@ pub fn Projection.parallels(self) -> Parallels? {
 // The map that a family offers for a region.
 pub data Offer { projection: Projection, center: Point }
 
-pub data Offers { azimuthal: Offer, conic: Offer, cylindrical: Offer }
+// A family offers none if its map is ruled out.
+pub data Offers { azimuthal: Offer?, conic: Offer?, cylindrical: Offer? }
 
-pub fn Offers.of(self, family: Family) -> Offer {
+pub fn Offers.of(self, family: Family) -> Offer? {
   match family {
     :azimuthal => @azimuthal
     :conic => @conic
@@ -91,7 +92,12 @@ pub type Recommendation {
   pub readonly pick: Offer,
 }
   claim @pick.projection.family() == @ranking.candidates[0].family
+  claim identical(@offers.of(@ranking.candidates[0].family), some(@pick))
+  claim every candidate in @ranking.candidates {
+    candidate.score == 0 or @offers.of(candidate.family) is not none
+  }
 
+// Returns the recommendation that keeps areas.
 pub fn recommend(extent: Extent) -> Recommendation {
   claim if is_at_pole(extent.bounds) or is_round(extent) {
     result.pick.projection is :lambert_azimuthal
@@ -109,7 +115,11 @@ pub fn recommend(extent: Extent) -> Recommendation {
   claim if result.pick.projection is :transverse { scoring.best_aspect(extent) == :transverse }
 
   scores = scoring.score(extent) else panic("an equal-area azimuthal map always has some fit")
-  choose(scores, equal_area_offers(extent, scoring.best_aspect(extent)))
+  choose(scores, Offers {
+    azimuthal: azimuthal(extent),
+    conic: conic(extent),
+    cylindrical: cylindrical(extent, scoring.best_aspect(extent)),
+  })
 }
 
 // A region that has a pole in it, and stays on that side of the equator, is always azimuthal.
@@ -121,8 +131,14 @@ pub proof fn polar_region_is_azimuthal(region: Region, pole: Pole) {
   }
 }
 
-fn choose(scores: Scores, offers: Offers) -> Recommendation {
-  proved require every family: Family { offers.of(family).projection.family() == family }
+pub fn choose(scores: Scores, offers: Offers) -> Recommendation {
+  proved require every family: Family {
+    if offers.of(family) is some(offer) {
+      offer.projection.family() == family
+    } else {
+      scores.of(family) == 0
+    }
+  }
 
   // No family that's passed over has a better score.
   claim every family: Family {
@@ -132,19 +148,22 @@ fn choose(scores: Scores, offers: Offers) -> Recommendation {
   claim result.pick.projection.family() == winner(scores)
 
   ranking = Ranking(scores)
-  Recommendation { ranking, offers, pick: offers.of(ranking.best()) }
+  pick = offers.of(ranking.best()) else panic("the best fit isn't one that's ruled out")
+  Recommendation { ranking, offers, pick }
 }
 
-fn equal_area_offers(extent: Extent, aspect: scoring.Aspect) -> Offers {
-  bounds = extent.bounds
-  parallels = Parallels.between(rounded(bounds.south), rounded(bounds.north))
-  Offers {
-    azimuthal: centered(extent, :lambert_azimuthal),
-    conic: centered(extent, :albers(parallels)),
-    cylindrical: match aspect {
-      :normal => centered(extent, :cylinder(rounded(cylinder_scale(bounds))))
-      :transverse => centered(extent, :transverse)
-    },
+// This and the next two return each family's equal-area map.
+pub fn azimuthal(extent: Extent) -> Offer { centered(extent, :lambert_azimuthal) }
+
+pub fn conic(extent: Extent) -> Offer {
+  parallels = Parallels.between(rounded(extent.bounds.south), rounded(extent.bounds.north))
+  centered(extent, :albers(parallels))
+}
+
+pub fn cylindrical(extent: Extent, aspect: scoring.Aspect) -> Offer {
+  match aspect {
+    :normal => centered(extent, :cylinder(rounded(cylinder_scale(extent.bounds))))
+    :transverse => centered(extent, :transverse)
   }
 }
 

@@ -42,14 +42,14 @@ test "each family offers a map with its own center" {
     box(250.0, 40.0, 350.0, 40.1),
   ]).offers
 
-  expect offers.conic.center == at(-135.0, 45.0) and offers.cylindrical.center == at(-135.0, 45.0)
-  expect 100.0 < offers.azimuthal.center.longitude < 130.0
+  expect offers.conic?.center == at(-135.0, 45.0) and offers.cylindrical?.center == at(-135.0, 45.0)
+  expect offers.azimuthal is some(offer) and 100.0 < offer.center.longitude < 130.0
 }
 
 test "a cylinder's scale keeps its digits in a tiny region near a pole" {
   (south, scale) = each((89.9, "0.0017"), (89.99, "0.0002"), (89.9999995, "0"))
-  offers = recommend_for([box(0.0, south, 170.0, south + 1e-7)]).offers
-  expect offers.cylindrical.parameters().starts_with("+proj=cea +lon_0=85 +k_0={scale} ")
+  extent = measure(region_of([box(0.0, south, 170.0, south + 1e-7)]))
+  expect cylindrical(extent, :normal).parameters().starts_with("+proj=cea +lon_0=85 +k_0={scale} ")
 }
 
 type South = Int where -90 <= it <= 89
