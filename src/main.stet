@@ -1,13 +1,14 @@
-// choose-projection [--compare] [FILE]
+// choose-projection [--keep area|shape] [--compare] [FILE]
 //
 // Reads a region's polygons, measures the region and prints the projection that suits it.
 import cli
 import io
 import system
 import ./comparison
+import ./conformal
 import ./extent
 import ./geojson
-import ./outline { Refusal }
+import ./outline { Refusal, whole_input }
 import ./projection
 import ./region { Region }
 import ./report
@@ -18,18 +19,26 @@ const command = "choose-projection"
 // Recommends an azimuthal, conic or cylindrical projection for a region.
 data Options {
   file: cli.FileOrDash?,  // GeoJSON polygons in longitude and latitude (default: standard input)
+  keep: Keep = :area,     // what the map keeps true
   compare: Bool,          // also list each family's map, with its least and greatest scale
 }
 
-Options is cli.Cli { file as "FILE" }
+type Keep = area | shape
+
+Options is cli.Cli { file as "FILE", keep as "--keep" }
 
 data Advice { report: Text, note: Text? }
 
-fn advise(source: [u8], compare: Bool = false) -> Advice fails Refusal {
+fn advise(source: [u8], keep: Keep = :area, compare: Bool = false) -> Advice fails Refusal {
   outlines = geojson.read(source)
   region = Region(outlines)
   measured = extent.measure(region)
-  recommendation = projection.recommend(measured)
+  recommendation = match keep {
+    :area => projection.recommend(measured)
+    :shape => conformal.recommend(region, measured)
+      else fail Refusal { name: whole_input, problem: :no_conformal_map }
+  }
+
   compared = if compare { comparison.rows(region, recommendation) } else { none }
   Advice {
     report: report.write(measured, recommendation, compared),
@@ -44,7 +53,10 @@ fn complain(exit_code: u8, message: Str) -> u8 {
 fn main() -> u8 {
   options = cli.read<Options>(command) catch e { return cli.report(e) }
   source = io.reader_or_stdin(options.file?.path()).read_all() catch e { return complain(2, "{e}") }
-  advice = advise(source, options.compare) catch refusal { return complain(1, refusal.message()) }
+  advice = advise(source, options.keep, options.compare) catch refusal {
+    return complain(1, refusal.message())
+  }
+
   if advice.note is some(note) { Log.line(system.unquoted_line("{command}: note: {note}")) }
   io.with_stdout(add => add(advice.report)) catch e {
     return complain(3, "the output is incomplete: {e}")
