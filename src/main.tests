@@ -231,8 +231,14 @@ fn islands_json(islands: [Island], edit rng: random.Rng) -> Text {
 }
 
 fn expect_as_modeled(islands: [Island], edit rng: random.Rng) {
-  advice = report_for(islands_json(islands, edit rng))
-  expect advice.replace("+lon_0=-180", "+lon_0=180") == expected_advice(islands)
+  input = islands_json(islands, edit rng)
+  for (keep, compare) in [(Keep.area, false), (Keep.area, true), (Keep.shape, true)] {
+    if expected_advice(islands, keeps_shape: keep == :shape, compares: compare) is some(expected) {
+      expect advise(input, keep, compare).report.replace("+lon_0=-180", "+lon_0=180") == expected
+    } else {
+      expect advise(input, keep, compare) fails Refusal { problem: :no_conformal_map, .. }
+    }
+  }
 }
 
 test "all that's printed agrees with a plain model" (seed: u64) {
