@@ -7,10 +7,10 @@ import random
 import subprocess
 
 
-def run(geometry):
+def run(geometry, *options):
     with open("region.geojson", "w") as file:
         file.write(json.dumps(geometry))
-    command = [os.environ["PROGRAM"], "region.geojson"]
+    command = [os.environ["PROGRAM"], *options, "region.geojson"]
     return subprocess.run(command, capture_output=True, encoding="utf-8", timeout=120)
 
 
@@ -44,6 +44,11 @@ assert result.stderr.count("\n") == 1, result
 assert result.stdout.startswith("Recommended: conic"), result
 assert "N 180°\nStandard parallels: 41.6333°N and 48.3667°N\n" in result.stdout, result
 
+result = run(polygon(coast), "--keep", "shape", "--compare")
+assert result.returncode == 0, result
+assert result.stdout.startswith("Recommended: conic (Lambert conformal conic)"), result
+assert result.stdout.endswith("  Least distortion: conic\n"), result
+
 # Shaking each point makes millions of tiny loops, which are still under 1% of the area.
 rng = random.Random(1)
 shaken = [[x + rng.uniform(-0.005, 0.005), y + rng.uniform(-0.005, 0.005)] for x, y in coast]
@@ -69,6 +74,10 @@ result = run({"type": "MultiPolygon", "coordinates": islands})
 assert result.returncode == 0, result
 assert result.stdout.startswith("Recommended: cylindrical"), result
 assert "Longitudes: 170°E eastward to 140.03°W\n" in result.stdout, result
+
+# The islands reach 2.5° from the equator, where a Mercator's scale is 1.00095 times its least.
+result = run({"type": "MultiPolygon", "coordinates": islands}, "--keep", "shape", "--compare")
+assert "  cylindrical: scale 0.9995 to 1.0005\n" in result.stdout, result
 
 result = run({"type": "MultiPolygon", "coordinates": islands + [[[[0, 0], [1, 1], [0, 0]]]]})
 assert (result.returncode, result.stdout) == (1, ""), result
