@@ -15,7 +15,7 @@ test "a cap's scale is worst at its rim, and a cylinder's has no limit at its po
   cap = region_of([box(-180.0, -60.0, 180.0, 90.0)])
   expect printed_range(cap, :azimuthal) == "0.2588 to 3.8637"
   expect printed_range(cap, :cylindrical) == "none"
-  expect printed_range(cap, :conic) == "none"
+  expect range(cap, projection.conic(measure(cap))) is none
 }
 
 test "an equal-area map's range ends at twentyfold" {

@@ -75,7 +75,7 @@ pub fn Projection.parallels(self) -> Parallels? {
 // The map that a family offers for a region.
 pub data Offer { projection: Projection, center: Point }
 
-// A family offers none if its map is ruled out.
+// Only a family that scores 0 may offer none.
 pub data Offers { azimuthal: Offer?, conic: Offer?, cylindrical: Offer? }
 
 pub fn Offers.of(self, family: Family) -> Offer? {
@@ -115,10 +115,11 @@ pub fn recommend(extent: Extent) -> Recommendation {
   claim if result.pick.projection is :transverse { scoring.best_aspect(extent) == :transverse }
 
   scores = scoring.score(extent) else panic("an equal-area azimuthal map always has some fit")
+  aspect = scoring.best_aspect(extent)
   choose(scores, Offers {
     azimuthal: azimuthal(extent),
-    conic: conic(extent),
-    cylindrical: cylindrical(extent, scoring.best_aspect(extent)),
+    conic: if scores.conic > 0 { conic(extent) } else { none },
+    cylindrical: if scores.cylindrical > 0 { cylindrical(extent, aspect) } else { none },
   })
 }
 

@@ -160,6 +160,8 @@ fn percentage(fit: F64, best: F64) -> Score {
   claim if is_usual(best) and best >= 1e-3 and best <= 3.01 * fit { result >= 33 }
   claim if fit == 0.0 { result == 0 }
 
+  if fit == 0.0 { return 0 }
+
   // A whole percentage may have been computed as a hair less, and mustn't lose a point for it.
   percent = (100.0 * (fit / best) + 1e-9).floor()
   percent.to_int(0, 100) else panic("a region has some length and some width")

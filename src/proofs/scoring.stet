@@ -16,7 +16,7 @@ proof fn compare_fits(extent: Extent) {
   }
 
   claim if kinds.is_measurable(extent) { 0.0 <= conic <= line }
-  claim if kinds.is_measurable(extent) { 0.0 <= normal <= line }
+  claim if kinds.is_measurable(extent) { 1e-3 <= normal <= line }
   claim if kinds.is_round(extent) { line <= azimuthal and transverse <= azimuthal }
   claim if kinds.is_stretched_east_to_west(extent) {
     is_clearly_less(azimuthal, line) and transverse <= line
