@@ -2,6 +2,7 @@
 
 ## Open questions about the spec
 - Is an edge that a hole shares with its ring part of the region? A range takes in "whole edges", so it's counted, as it is for the bounds and the reach. The range can then be wider than that of what the hole leaves.
+- Should PROJ's own limits rule out a conformal map too? Today it's judged on the sphere alone. On the ellipsoid, PROJ may refuse a transverse Mercator's points that are over 80° or so from its meridian, or a conic whose parallel is rounded to 90°. Neither has been tried in PROJ.
 
 ## Rules that must always hold
 1. My list of candidates has each of the three families exactly once, in order of score, with the recommended one first.
@@ -41,7 +42,6 @@ Geometry:
 - A region that's balanced about the globe's center has no centroid, and is measured from the middle of its bounds.
 
 Choosing:
-- The projection is the equal-area one of its family, or the conformal one with `--keep shape`.
 - A region that's stretched north to south gets a transverse cylinder. No oblique cone or cylinder is offered.
 - A belt around the globe at middle latitudes, on one side of the equator, gets an azimuthal projection.
 - A region is round until its reach is 1.6 times half its span of latitude, or 1.6 times its larger reach east or west.
@@ -53,11 +53,8 @@ Choosing:
 - An equal-area normal cylinder's `+k_0` is the mean cosine of the region's band of latitudes.
 
 Conformal maps and ranges:
-- A range is a map's least and greatest scale in any direction, over the polygons' insides and whole edges, but not their holes or the gaps between them. It's measured on the sphere, for the parameter string as it's printed.
 - A hole's edge counts toward a range, except where it strays outside its ring. A ring's run along a meridian to a pole and back isn't an edge here either.
-- A conformal map has the center and the parallels of the equal-area map that it replaces. Its `+k_0` is 1 over the square root of least times greatest, for its range with `+k_0=1`.
-- A conformal map is ruled out if its greatest scale is more than 20 times its least. It then has no fit, and the scores are percentages of the best fit that's left. The cylinder's two aspects are judged separately. If no fit is left, the input is refused.
-- The limit of 20 is judged before the scales are rounded.
+- The limit of twentyfold is judged before the scales are rounded.
 - Within about 300 meters of a pole, a normal cylinder's `+k_0` is printed as 0, which shows nothing. Such a Mercator is ruled out, and such an equal-area map "varies more than twentyfold".
-- `--compare` gives each family, in order of score, with the map that it would get as the pick. One whose score is rounded down to 0 has no map.
-- The least distortion is the smallest ratio of the printed scales. Numbers beat "more than twentyfold", and a tie goes to the one listed first, even if all are more than twentyfold.
+- A family whose score is rounded down to 0 has no map in a comparison.
+- If every map "varies more than twentyfold", the first is named for the least distortion.
