@@ -1,13 +1,13 @@
 # Notes
 
 ## Open questions about the spec
-- Is an edge that a hole shares with its ring part of the region? A range takes in "whole edges", so it's counted, as it is for the bounds and the reach. The range can then be wider than that of what the hole leaves.
-- Should PROJ's own limits rule out a conformal map too? Today it's judged on the sphere alone. On the ellipsoid, PROJ may refuse a transverse Mercator's points that are over 80° or so from its meridian, or a conic whose parallel is rounded to 90°. Neither has been tried in PROJ.
+- Should `--min-area` excuse an islet that's unfit? Today one that has too few points, has no area or is tangled still has the input refused, however small it is, since rules 3 and 8 say so.
+- What's the area of a polygon whose small tangles are let through? Today it's the area that counts toward the centroid, so a backward loop or the stray part of a hole is subtracted. That can be up to about 5% less than the ground that the polygon covers.
 
 ## Rules that must always hold
 1. My list of candidates has each of the three families exactly once, in order of score, with the recommended one first.
 2. I see standard parallels only for a conic, and the southern one is never north of the other.
-3. A polygon with fewer than three distinct points is refused by name. No polygon of mine is silently dropped.
+3. A polygon with fewer than three distinct points is refused by name. No polygon of mine is silently dropped: those that `--min-area` leaves out are counted in the report.
 4. A compact, round region gets an azimuthal projection, one stretched east to west at middle latitudes gets a conic, and one along the equator gets a cylindrical projection. With `--keep shape`, it only misses that family if the conformal map is ruled out.
 5. A region that crosses the antimeridian is measured in one piece, as it would be anywhere else, and its map doesn't cut it in two unless it goes all the way around the globe.
 6. A region that contains a pole is measured in one piece, never gets a conic, and gets an azimuthal projection if it stays on one side of the equator. With `--keep shape`, it's refused if that azimuthal map is ruled out.
@@ -15,6 +15,10 @@
 8. A polygon whose tangled parts have more than 5% of the area of the rest is refused by name, wherever they lie and however narrow they are. Loops of up to 1% are let through, and a sound polygon is never refused as tangled.
 9. No place in my region has a scale outside the range that's printed for a map, and both ends of that range occur there, each to within 0.0001.
 10. I'm never given a conformal map that can't show all of my region.
+11. With `--min-area N`, a polygon of N square kilometers or more is never left out.
+12. A polygon that's left out never sways the center, the scores or a range.
+
+With `--min-area`, "my region" is the polygons that are left. Rules 3, 7 and 8 still cover every polygon in the input.
 
 ## Other rules
 Reading:
@@ -26,6 +30,12 @@ Reading:
 - A point, a line, a feature with no geometry and an input with no polygons are refused.
 - A polygon is refused if it has no area, as when it's under about a tenth of a millimeter wide on average, or if one of its holes has fewer than three distinct points.
 - A polygon is refused if it crosses itself or has a hole outside it. A place is tangled if the ring winds around it backward or more than once, or if the holes do, or if it's in a hole but not in the ring. Areas are measured on the globe, and the limit is about 2.5% of the rest. But a hole whose middle is beyond its ring's longitudes or latitudes is refused however small it is.
+
+Leaving out islets:
+- A polygon is kept if it's so near `--min-area` that rounding could account for the difference, which is less than a strip a tenth of a millimeter wide along its rings.
+- Polygons that touch or overlap are still judged one by one, and an overlap counts once for each in the share that's left out.
+- That share can be printed as 0.00% or 100.00%, although some polygons are left out and some are left.
+- N may have an exponent, as in `1e3`.
 
 Geometry:
 - The Earth is a sphere. An edge is straight in longitude and latitude, as in GeoJSON.
@@ -54,6 +64,8 @@ Choosing:
 
 Conformal maps and ranges:
 - A hole's edge counts toward a range, except where it strays outside its ring. A ring's run along a meridian to a pole and back isn't an edge here either.
+- An edge that a hole shares with its ring counts toward a range, which can then be wider than that of what the hole leaves.
+- Maps are judged on the sphere alone. No limit of PROJ's own rules one out.
 - The limit of twentyfold is judged before the scales are rounded.
 - Within about 300 meters of a pole, a normal cylinder's `+k_0` is printed as 0, which shows nothing. Such a Mercator is ruled out, and such an equal-area map "varies more than twentyfold".
 - A family whose score is rounded down to 0 has no map in a comparison.
