@@ -1,7 +1,7 @@
 // A polygon that's fit to measure: a ring, less its holes.
 import ./outline { Outline, Refusal, is_degenerate }
 import ./ring { Crossing, Mass, Ring, is_clearly_larger, passes_latitudes }
-import ./sphere { Point, Pole }
+import ./sphere { Point, Pole, square_kilometers }
 import ./tangle { is_tangled }
 
 // A polygon that's thinner than this on average, in radians, is a line with rounding errors. It's
@@ -77,6 +77,15 @@ pub fn Polygon.mass(self) -> Mass {
   for hole in @holes { total = total.plus(hole.mass.times(-1.0)) }
 
   total
+}
+
+// The limit is in square kilometers. A polygon that has just that area may be measured a hair short
+// of it, so it has to fall short by more than a line along its rings.
+pub fn Polygon.is_smaller_than(self, limit: F64) -> Bool {
+  area = @mass().area
+  if square_kilometers(area) >= limit { return false }
+  length = @outer.perimeter() + @holes.sum(hole => hole.perimeter())
+  square_kilometers(area + least_width * length) < limit
 }
 
 // Returns true if the pole is inside its ring, and no hole takes it out.

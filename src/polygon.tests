@@ -1,3 +1,5 @@
+import math { pi }
+import ./region { Region }
 import ./shapes { AnyLongitude, as_written, at, box, parallel, region_of, with_hole, with_holes }
 
 test "a box whose corners are out of order is refused" (longitude: AnyLongitude) {
@@ -116,4 +118,55 @@ test "a hole that's the same parallel as its ring leaves no area" (start: Tenths
       expect with_hole(rings[1], rings[0]) fails Refusal { problem: :no_area, .. }
     }
   }
+}
+
+const earth_radius = 111.195 * 180.0 / pi
+
+// Returns the square kilometers between two parallels, over this many degrees of longitude.
+fn zone_area(south: F64, north: F64, width: F64) -> F64 {
+  (middle, half) = ((south + north).to_radians() / 2.0, (north - south).to_radians() / 2.0)
+  earth_radius.powi(2) * width.to_radians() * 2.0 * middle.cos() * half.sin()
+}
+
+// It isn't smaller than its exact area, but is smaller than that and a little more.
+fn expect_area(region: Region, exact: F64, spare_share: F64) {
+  expect not region.polygons[0].is_smaller_than(exact)
+  expect region.polygons[0].is_smaller_than(exact * (1.0 + spare_share))
+}
+
+type South = Int where -90 <= it <= 89
+
+test "a box is judged by its exact area, at any size and place" (west: AnyLongitude, low: South) {
+  for side in [1.0, 0.37, 0.01, 0.0001] {
+    // The smallest would have no area right at a pole, so each is in the middle of its degree.
+    (left, south) = (F64(west) + 0.3, F64(low) + (1.0 - side) / 2.0)
+    ring = box(left, south, left + side, south + side)
+
+    // Near a pole it's a sliver, whose edges are long for its area.
+    spare_share = 1e-8 / side / (south + side / 2.0).to_radians().cos()
+    for outer in [ring, ring.reversed()] {
+      expect_area(region_of([outer]), zone_area(south, south + side, side), spare_share)
+    }
+  }
+}
+
+test "a triangle is judged by its exact area, although its slanted edge is measured in pieces" {
+  (south, side) = (F64(each(-89..89)), each(0.5, 1.0))
+  (base, arc) = (south.to_radians(), side.to_radians())
+  exact = earth_radius.powi(2) * (base.cos() * (1.0 - arc.cos()) - base.sin() * (arc - arc.sin()))
+  triangle: List<Point> = [at(0.0, south), at(side, south), at(0.0, south + side)]
+  expect_area(region_of([triangle]), exact, 1e-6)
+}
+
+test "a polygon is judged by what its holes leave" {
+  holes: List<List<Point>> = [box(179.01, 5.01, 179.99, 5.99), box(180.01, 5.01, 180.99, 5.99)]
+  frame = zone_area(5.0, 6.0, 2.0) - 2.0 * zone_area(5.01, 5.99, 0.98)
+  expect_area(with_holes(box(179.0, 5.0, 181.0, 6.0), holes), frame, 1e-6)
+}
+
+test "a cap, a belt and the whole globe are judged by their exact areas" {
+  cap = each(parallel(-89.0), box(-180.0, 89.0, 180.0, 90.0))
+  expect_area(region_of([cap]), zone_area(89.0, 90.0, 360.0), 1e-8)
+  expect_area(with_hole(parallel(-10.0), parallel(20.0)), zone_area(-10.0, 20.0, 360.0), 1e-8)
+  expect_area(region_of([box(-180.0, -90.0, 180.0, 90.0)]), 4.0 * pi * earth_radius.powi(2), 1e-8)
 }

@@ -4,9 +4,7 @@ import ./comparison { Row }
 import ./extent { Extent }
 import ./projection { Offer, Recommendation, Rounded, plain, rounded }
 import ./ranking { Ranking }
-import ./sphere { Point, wrap_longitude }
-
-const kilometers_per_degree = 111.195  // on a sphere with the Earth's mean radius
+import ./sphere { Point, kilometers_per_degree, wrap_longitude }
 
 pub fn write(extent: Extent, recommendation: Recommendation, compared: List<Row>?) -> Text {
   var sections: List<List<Text>> = [

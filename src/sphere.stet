@@ -5,6 +5,8 @@ import extra/space
 // Angles that are closer than this differ only by rounding. It's about a tenth of a millimeter.
 pub const rounding_error = 1e-9
 
+pub const kilometers_per_degree = 111.195  // on a sphere with the Earth's mean radius
+
 // A longitude may pass 180, so that a line can carry on across the antimeridian.
 pub data Point { longitude: F64, latitude: F64 }
 
@@ -20,6 +22,12 @@ pub fn wrap_longitude(longitude: F64) -> F64 {
 
   if -180.0 < longitude <= 180.0 { return longitude }
   180.0 - (180.0 - longitude).floor_mod(360.0)
+}
+
+// Converts an area on the unit sphere.
+pub fn square_kilometers(area: F64) -> F64 {
+  radius = kilometers_per_degree * F64(1).to_degrees()
+  area * radius * radius
 }
 
 // Rounding can put a sine a hair past 1.
