@@ -1,4 +1,4 @@
-// choose-projection [--keep area|shape] [--compare] [FILE]
+// choose-projection [--keep area|shape] [--compare] [--min-area N] [FILE]
 //
 // Reads a region's polygons, measures the region and prints the projection that suits it.
 import cli
@@ -21,17 +21,21 @@ data Options {
   file: cli.FileOrDash?,  // GeoJSON polygons in longitude and latitude (default: standard input)
   keep: Keep = :area,     // what the map keeps true
   compare: Bool,          // also list each family's map, with its least and greatest scale
+  min_area: Area?,        // leave out each polygon of under N square kilometers
 }
 
 type Keep = area | shape
+type Area = F64 where it.is_finite() and it >= 0.0, "must be a finite number, 0 or more"
 
-Options is cli.Cli { file as "FILE", keep as "--keep" }
+Options is cli.Cli { file as "FILE", keep as "--keep", min_area as "--min-area N" }
 
 data Advice { report: Text, note: Text? }
 
-fn advise(source: [u8], keep: Keep = :area, compare: Bool = false) -> Advice fails Refusal {
+fn advise(source: [u8], keep: Keep = :area, compare: Bool = false, min_area: Area? = none) -> Advice
+    fails Refusal {
   outlines = geojson.read(source)
-  region = Region(outlines)
+  var region = Region(outlines)
+  left_out = min_area.map(limit => region.leave_out_islets(limit))
   measured = extent.measure(region)
   recommendation = match keep {
     :area => projection.recommend(measured)
@@ -41,7 +45,8 @@ fn advise(source: [u8], keep: Keep = :area, compare: Bool = false) -> Advice fai
 
   compared = if compare { comparison.rows(region, recommendation) } else { none }
   Advice {
-    report: report.write(measured, recommendation, compared),
+    report: report.write(measured, left_out, recommendation, compared),
+    // This covers the islets too, since a shortened edge may be what made one so small.
     note: shortcut.widest(outlines).map(edge => edge.message()),
   }
 }
@@ -53,7 +58,7 @@ fn complain(exit_code: u8, message: Str) -> u8 {
 fn main() -> u8 {
   options = cli.read<Options>(command) catch e { return cli.report(e) }
   source = io.reader_or_stdin(options.file?.path()).read_all() catch e { return complain(2, "{e}") }
-  advice = advise(source, options.keep, options.compare) catch refusal {
+  advice = advise(source, options.keep, options.compare, options.min_area) catch refusal {
     return complain(1, refusal.message())
   }
 

@@ -16,6 +16,7 @@ pub type Problem =
   | too_few_points
   | no_area
   | tangled
+  | all_left_out
   | no_conformal_map
 
 pub data Refusal { name: Text, problem: Problem }
@@ -31,6 +32,7 @@ pub fn Refusal.message(self) -> Text {
     :too_few_points => "{@name} has a ring with fewer than three distinct points"
     :no_area => "{@name} encloses no area"
     :tangled => "{@name} crosses itself, or has a hole that isn't inside it"
+    :all_left_out => "every polygon is smaller than --min-area"
     :no_conformal_map => "no conformal map can show the whole region. Try --keep area"
   }
 }

@@ -1,4 +1,4 @@
-// All of the analyst's polygons, taken together.
+// The analyst's polygons, taken together.
 import ./outline { Outline, Refusal, is_degenerate, whole_input }
 import ./polygon { Polygon, is_made_from, less_holes }
 import ./ring { Mass }
@@ -28,6 +28,19 @@ pub fn Region.new(outlines: [Outline]) -> Region {
   for outline in outlines { polygons.push(Polygon(outline)) }
   Region { polygons }
 }
+
+// It counts polygons, and gives their share of the area that all of them had, from 0 to 1.
+pub data LeftOut { count: Int, out_of: Int, share: F64 }
+
+// The limit is in square kilometers. Fails with a Refusal if no polygon is left.
+pub fn Region.leave_out_islets(edit self, min_area: F64) -> LeftOut {
+  (out_of, whole_area) = (@polygons.size, @area())
+  @polygons.retain(polygon => not polygon.is_smaller_than(min_area))
+  if @polygons.is_empty() { fail Refusal { name: whole_input, problem: :all_left_out } }
+  LeftOut { count: out_of - @polygons.size, out_of, share: 1.0 - @area() / whole_area }
+}
+
+fn Region.area(self) -> F64 { @polygons.sum(polygon => polygon.mass().area) }
 
 pub spec fn total_mass(polygons: [Polygon]) -> Mass {
   last = polygons.last() else return Mass {}

@@ -4,13 +4,19 @@ import ./comparison { Row }
 import ./extent { Extent }
 import ./projection { Offer, Recommendation, Rounded, plain, rounded }
 import ./ranking { Ranking }
+import ./region { LeftOut }
 import ./sphere { Point, kilometers_per_degree, wrap_longitude }
 
-pub fn write(extent: Extent, recommendation: Recommendation, compared: List<Row>?) -> Text {
+pub fn write(
+  extent: Extent,
+  left_out: LeftOut?,
+  recommendation: Recommendation,
+  compared: List<Row>?,
+) -> Text {
   var sections: List<List<Text>> = [
     pick_lines(recommendation.pick),
     candidate_lines(recommendation.ranking),
-    region_lines(extent),
+    region_lines(extent, left_out),
   ]
 
   if compared is some(rows) { sections.push(comparison_lines(rows)) }
@@ -41,7 +47,7 @@ fn candidate_lines(ranking: Ranking) -> List<Text> {
   lines
 }
 
-fn region_lines(extent: Extent) -> List<Text> {
+fn region_lines(extent: Extent, left_out: LeftOut?) -> List<Text> {
   (bounds, reach) = (extent.bounds, extent.reach)
   centroid = if extent.has_centroid {
     place(extent.center)
@@ -49,7 +55,7 @@ fn region_lines(extent: Extent) -> List<Text> {
     "none, so the reach is from {place(extent.center)}"
   }
 
-  [
+  var lines: List<Text> = [
     "Region:",
     "  Centroid: {centroid}",
     "  Latitudes: {latitude(rounded(bounds.south))} to {latitude(rounded(bounds.north))}",
@@ -58,6 +64,15 @@ fn region_lines(extent: Extent) -> List<Text> {
     "  By direction: {distance(reach.north)} north, {distance(reach.east)} east, "
       + "{distance(reach.south)} south, {distance(reach.west)} west",
   ]
+
+  if left_out is some(islets) { lines.push("  Left out: {tally(islets)}") }
+  lines
+}
+
+fn tally(left_out: LeftOut) -> Text {
+  if left_out.count == 0 { return "none" }
+  percent = (100.0 * left_out.share).to_fixed(2)
+  "{left_out.count} of {left_out.out_of} polygons, {percent}% of the area"
 }
 
 fn comparison_lines(rows: [Row]) -> List<Text> {
