@@ -2,7 +2,7 @@
 import random
 import server/scenarios { CommandResult, run_command }
 import ./model { Island, Rectangle, expected_advice }
-import ./shapes { AnyLongitude, at, box }
+import ./shapes { AnyLongitude, at, box, parallel }
 import ./sphere { Point }
 
 const bering: [u8] = embed "../samples/bering.geojson"
@@ -230,13 +230,16 @@ fn islands_json(islands: [Island], edit rng: random.Rng) -> Text {
   }))
 }
 
-fn expect_as_modeled(islands: [Island], edit rng: random.Rng) {
+fn expect_as_modeled(islands: [Island], edit rng: random.Rng, min_area: F64? = none) {
   input = islands_json(islands, edit rng)
   for (keep, compare) in [(Keep.area, false), (Keep.area, true), (Keep.shape, true)] {
-    if expected_advice(islands, keeps_shape: keep == :shape, compares: compare) is some(expected) {
-      expect advise(input, keep, compare).report.replace("+lon_0=-180", "+lon_0=180") == expected
+    if expected_advice(islands, keep == :shape, compare, min_area) is some(expected) {
+      printed = advise(input, keep, compare, min_area).report
+      expect printed.replace("+lon_0=-180", "+lon_0=180") == expected
+    } else if min_area is some(limit) and islands.all(island => island.area() < limit) {
+      expect advise(input, keep, compare, min_area) fails Refusal { problem: :all_left_out, .. }
     } else {
-      expect advise(input, keep, compare) fails Refusal { problem: :no_conformal_map, .. }
+      expect advise(input, keep, compare, min_area) fails Refusal { problem: :no_conformal_map, .. }
     }
   }
 }
@@ -244,6 +247,13 @@ fn expect_as_modeled(islands: [Island], edit rng: random.Rng) {
 test "all that's printed agrees with a plain model" (seed: u64) {
   var rng = random.new(seed)
   expect_as_modeled(random_islands(edit rng), edit rng)
+}
+
+test "it agrees when the least area is just that of an island, or a little more" (seed: u64) {
+  var rng = random.new(seed)
+  islands = random_islands(edit rng)
+  min_area = islands[rng.below(islands.size)].area() * [1.0, 1.00001][rng.below(2)]
+  expect_as_modeled(islands, edit rng, min_area)
 }
 
 test "it agrees where the antipode is just outside a polygon that has holes" {
@@ -1011,4 +1021,22 @@ test "a belt that's left out because it's measured as a sliver still gets a note
     expect result.stdout.ends_with("  Left out: 1 of 2 polygons, 0.25% of the area\n")
     expect result.stderr == note("polygon 2 of the input", "-179.9", "179.9", "0.2")
   })
+}
+
+test "islets change nothing but their own line, wherever they lie and are listed" {
+  mainland: List<Point> = [at(0.0, 40.0), at(40.0, 42.0), at(38.0, 50.0), at(3.0, 49.0)]
+  islet: List<Point> = each(
+    parallel(89.9),
+    box(-180.0, -90.0, 180.0, -89.9),
+    box(179.9, 0.0, 180.1, 0.1),
+    box(-160.5, -46.0, -159.5, -45.0),  // opposite the centroid
+    box(10.0, 45.0, 10.5, 45.5),        // on the mainland
+  )
+
+  var rings = List.filled(2, islet)
+  rings.insert(each(0..3), mainland)
+  keep = each(Keep.all)
+  printed = advise(multipolygon(rings), keep, compare: true, min_area: 10_000.0).report
+  expect printed.lines().filter(line => not line.starts_with("  Left out: 2 of 3 "))
+    == advise(multipolygon([mainland]), keep, compare: true).report.lines()
 }

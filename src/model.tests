@@ -25,6 +25,14 @@ fn Rectangle.moment(self) -> (F64, F64, F64) {
   (outward * (east.sin() - west.sin()), outward * (west.cos() - east.cos()), upward * (east - west))
 }
 
+// Returns square kilometers.
+fn Rectangle.area(self) -> F64 {
+  height = (@north.to_radians().sin() - @south.to_radians().sin()) * 180.0 / pi
+  (@east - @west) * height * 111.195 * 111.195
+}
+
+pub fn Island.area(self) -> F64 { @outer.area() - @holes.sum(hole => hole.area()) }
+
 // Returns a point at every half degree along the sides.
 fn Rectangle.outline(self) -> List<Point> {
   var points = List<Point>()
@@ -316,8 +324,22 @@ fn comparison(entries: [Entry], islands: [Island]) -> Text {
   text + "  Least distortion: {winner}\n"
 }
 
+fn left_out_line(given: [Island], min_area: F64) -> Text {
+  islets = given.filter(island => island.area() < min_area)
+  if islets.is_empty() { return "  Left out: none\n" }
+  percent = 100.0 * islets.sum(islet => islet.area()) / given.sum(island => island.area())
+  "  Left out: {islets.size} of {given.size} polygons, {percent.to_fixed(2)}% of the area\n"
+}
+
 // Returns all that the command should print, or none if it should refuse the region.
-pub fn expected_advice(islands: [Island], keeps_shape: Bool, compares: Bool) -> Text? {
+pub fn expected_advice(
+  given: [Island],
+  keeps_shape: Bool,
+  compares: Bool,
+  min_area: F64?,
+) -> Text? {
+  islands = given.filter(island => island.area() >= (min_area else 0.0))
+  if islands.is_empty() { return none }
   (centroid, bounds) = (centroid_of(islands), bounds_of(islands))
   reaches = reaches_of(islands, centroid)
   entries =
@@ -346,6 +368,7 @@ pub fn expected_advice(islands: [Island], keeps_shape: Bool, compares: Bool) -> 
   text.add("  Reach: {length(reaches[0])}\n")
   text.add("  By direction: {length(reaches[1])} north, {length(reaches[2])} east, ")
   text.add("{length(reaches[3])} south, {length(reaches[4])} west\n")
+  if min_area is some(limit) { text.add(left_out_line(given, limit)) }
   if compares { text.add(comparison(entries, islands)) }
   text
 }
