@@ -79,6 +79,14 @@ assert "Longitudes: 170°E eastward to 140.03°W\n" in result.stdout, result
 result = run({"type": "MultiPolygon", "coordinates": islands}, "--keep", "shape", "--compare")
 assert "  cylindrical: scale 0.9995 to 1.0005\n" in result.stdout, result
 
+# Each island has under 5 square kilometers, so only the coastline is left.
+options = ["--keep", "shape", "--compare"]
+both = {"type": "MultiPolygon", "coordinates": islands[:50_000] + [[coast]] + islands[50_000:]}
+result = run(both, "--min-area", "5", *options)
+line = "  Left out: 100000 of 100001 polygons, 10.72% of the area\n"
+assert result.returncode == 0 and line in result.stdout, result
+assert result.stdout.replace(line, "") == run(polygon(coast), *options).stdout, result
+
 result = run({"type": "MultiPolygon", "coordinates": islands + [[[[0, 0], [1, 1], [0, 0]]]]})
 assert (result.returncode, result.stdout) == (1, ""), result
 assert "polygon 100001 of the input has a ring with fewer than three" in result.stderr, result
