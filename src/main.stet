@@ -10,7 +10,7 @@ import ./extent
 import ./geojson
 import ./outline { Refusal, whole_input }
 import ./projection
-import ./region { Region }
+import ./region { Region, without_islets }
 import ./report
 import ./shortcut
 
@@ -31,8 +31,27 @@ Options is cli.Cli { file as "FILE", keep as "--keep", min_area as "--min-area N
 
 data Advice { report: Text, note: Text? }
 
+// It has all of the whole region's polygons, except any that the option leaves out.
+spec fn is_left_of(region: Region, whole: Region, min_area: Area?) -> Bool {
+  limit = min_area else return identical(region.polygons, whole.polygons)
+  identical(region.polygons, without_islets(whole.polygons, limit))
+}
+
 fn advise(source: [u8], keep: Keep = :area, compare: Bool = false, min_area: Area? = none) -> Advice
     fails Refusal {
+  // The center, the scores and the ranges come from just the polygons that are left.
+  claim before extent.measure(used) {
+    any Region.new(_) returned whole { is_left_of(used, whole, min_area) }
+  }
+
+  claim before conformal.recommend(used, _) {
+    any Region.new(_) returned whole { is_left_of(used, whole, min_area) }
+  }
+
+  claim before comparison.rows(used, _) {
+    any Region.new(_) returned whole { is_left_of(used, whole, min_area) }
+  }
+
   outlines = geojson.read(source)
   var region = Region(outlines)
   left_out = min_area.map(limit => region.leave_out_islets(limit))

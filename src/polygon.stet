@@ -82,6 +82,9 @@ pub fn Polygon.mass(self) -> Mass {
 // The limit is in square kilometers. A polygon that has just that area may be measured a hair short
 // of it, so it has to fall short by more than a line along its rings.
 pub fn Polygon.is_smaller_than(self, limit: F64) -> Bool {
+  // One that's measured at the limit or over it is never smaller.
+  claim if square_kilometers(less_holes(@outer.mass, @holes).area) >= limit { not result }
+
   area = @mass().area
   if square_kilometers(area) >= limit { return false }
   length = @outer.perimeter() + @holes.sum(hole => hole.perimeter())

@@ -29,11 +29,22 @@ pub fn Region.new(outlines: [Outline]) -> Region {
   Region { polygons }
 }
 
+pub spec fn without_islets(polygons: [Polygon], min_area: F64) -> [Polygon] {
+  polygons.filter(polygon => not polygon.is_smaller_than(min_area))
+}
+
 // It counts polygons, and gives their share of the area that all of them had, from 0 to 1.
 pub data LeftOut { count: Int, out_of: Int, share: F64 }
 
 // The limit is in square kilometers. Fails with a Refusal if no polygon is left.
 pub fn Region.leave_out_islets(edit self, min_area: F64) -> LeftOut {
+  // Just the islets go, and they're all counted. The rest stay as they were, in the same order.
+  claim identical(@polygons, without_islets(old @polygons, min_area))
+  claim fails == every polygon in old @polygons { polygon.is_smaller_than(min_area) }
+  claim if succeeds {
+    result.out_of == (old @polygons).size and result.count == result.out_of - @polygons.size
+  }
+
   (out_of, whole_area) = (@polygons.size, @area())
   @polygons.retain(polygon => not polygon.is_smaller_than(min_area))
   if @polygons.is_empty() { fail Refusal { name: whole_input, problem: :all_left_out } }
