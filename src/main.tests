@@ -1040,3 +1040,38 @@ test "islets change nothing but their own line, wherever they lie and are listed
   expect printed.lines().filter(line => not line.starts_with("  Left out: 2 of 3 "))
     == advise(multipolygon([mainland]), keep, compare: true).report.lines()
 }
+
+test "a wide sector that reaches a pole keeps its longitudes, and its map doesn't cut it"
+    with scenarios {
+  input = each(
+    multipolygon_json([
+      "[[[30,-60],[180,-60],[180,60],[30,60],[30,-60]]]",
+      "[[[-180,-60],[-70,-60],[-70,60],[-180,60],[-180,-60]]]",
+      "[[[30,60],[180,60],[-180,60],[-70,60],[-70,90],[30,90],[30,60]]]",
+    ]),
+    multipolygon_json(["[[[30,-60],[180,-60],[-180,-60],[-70,-60],[-70,90],[30,90],[30,-60]]]"]),
+  )
+
+  stdout = """
+    Recommended: cylindrical (cylindrical equal-area)
+    Center: 13.6417°N 160°E
+    Parameters: +proj=cea +lon_0=160 +k_0=0.8175 +datum=WGS84 +units=m
+
+    Scores:
+      cylindrical 100
+      azimuthal    90
+      conic         0
+
+    Region:
+      Centroid: 13.6417°N 160°E
+      Latitudes: 60°S to 90°N
+      Longitudes: 30°E eastward to 70°W
+      Reach: 14665 km
+      By direction: 9906 km north, 14567 km east, 12044 km south, 14567 km west
+
+    """
+
+  with_tool(() => {
+    expect run_command("", input: input) == CommandResult { stdout }
+  })
+}
