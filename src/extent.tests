@@ -1,7 +1,8 @@
 import random
 import ./outline { Refusal }
 import ./shapes {
-  AnyLongitude, at, box, circle, distance, parallel, region_of, travel, with_hole, with_holes,
+  AnyLongitude, as_written, at, box, circle, distance, parallel, region_of, travel, with_hole,
+  with_holes,
 }
 
 fn Reach.is_near(self, other: Reach, tolerance: F64) -> Bool {
@@ -160,4 +161,41 @@ test "a belt is measured the same however its rings take the poles out" (seed: u
       expect reach_from(expected.center, region).is_near(expected.reach, 1e-6)
     }
   }
+}
+
+// Returns a ring of up to three sectors that meet at a pole, and the same ground as narrow boxes.
+// Between the sectors, the ring wanders along the pole.
+fn sectors(pole: F64, edit rng: random.Rng) -> (List<Point>, List<List<Point>>) {
+  var meridians = List.filled_by(360, degree => F64(degree - 180))
+  rng.shuffle(edit meridians)
+  var sides = meridians[..2 + 2 * rng.below(3)].sorted()
+  if rng.below(2) == 0 { sides = sides[1..] + [sides[0] + 360.0] }
+
+  var ring = List<Point>(), boxes = List<List<Point>>()
+  for pair in sides.chunks(2) {
+    (west, third, foot) = (pair[0], (pair[1] - pair[0]) / 3.0, F64(rng.below(179) - 89))
+    stops = [west, (west + third).round(), (west + 2.0 * third).round(), pair[1]]
+    ring.push(at(west, pole))
+    for index, stop in stops {
+      ring.push(at(as_written(stop), foot))
+      if index > 0 and stops[index - 1] < stop {
+        boxes.push(box(stops[index - 1], foot, stop, pole))
+      }
+    }
+
+    ring.push(at(as_written(pair[1]), pole))
+    for _ in 0..rng.below(3) { ring.push(at(F64(rng.below(721) - 360), pole)) }
+  }
+
+  (ring, boxes)
+}
+
+test "sectors are the ground that they cover, whichever way their ring goes along the pole" (
+  seed: u64,
+) {
+  var rng = random.new(seed)
+  (ring, boxes) = sectors([90.0, -90.0][rng.below(2)], edit rng)
+  (found, expected) = (measure(region_of([rewritten(ring, edit rng)])), measure(region_of(boxes)))
+  expect found.bounds == expected.bounds
+  expect distance(found.center, expected.center) < 1e-6
 }
