@@ -11,7 +11,7 @@
 4. A compact, round region gets an azimuthal projection, one stretched east to west at middle latitudes gets a conic, and one along the equator gets a cylindrical projection. With `--keep shape`, it only misses that family if the conformal map is ruled out.
 5. A region that crosses the antimeridian is measured in one piece, as it would be anywhere else, and its map doesn't cut it in two unless it goes all the way around the globe.
 6. A region that contains a pole is measured in one piece, never gets a conic, and gets an azimuthal projection if it stays on one side of the equator. With `--keep shape`, it's refused if that azimuthal map is ruled out.
-7. If any edge of mine is taken to be shorter than I wrote it, I get a note, unless its ends are on one meridian. Otherwise a good run leaves standard error empty.
+7. If any edge of mine is taken to be shorter than I wrote it, I get a note, unless its ends are on one meridian, or it's along the only pole that its ring touches. Otherwise a good run leaves standard error empty.
 8. A polygon whose tangled parts have more than 5% of the area of the rest is refused by name, wherever they lie and however narrow they are. Loops of up to 1% are let through, and a sound polygon is never refused as tangled.
 9. No place in my region has a scale outside the range that's printed for a map, and both ends of that range occur there, each to within 0.0001.
 10. I'm never given a conformal map that can't show all of my region.
@@ -43,7 +43,8 @@ Geometry:
 - An edge that spans exactly 180° of longitude goes the way that it's written.
 - There's at most one note, about the shortened edge that spans the most as it was taken, or the first of those within a billionth of a degree of each other. Holes' edges and closing edges count. It gives the longitudes as they were read, so 350 stays 350, and 180.00000000000006 is 180. A refused input gets no note.
 - An edge from -180 to 180 goes all the way around if the ring runs along the antimeridian to it and back from it, as in a box around the world. Otherwise it has no length.
-- A ring around the globe encloses its smaller side, or the northern one if they tie. So a ring along the equator encloses the north, in either direction, and the south has to be written as a box. With a hole that also goes around, it encloses the belt between the two.
+- A ring that touches both poles can't be settled by an edge along one of them, so its edges there go the short way like any other.
+- Unless it has an edge along the only pole that it touches, a ring around the globe encloses its smaller side, or the northern one if they tie. So a ring along the equator encloses the north, in either direction, and the south has to be written as a box. With a hole that also goes around, it encloses the belt between the two.
 - A ring that runs along a meridian to a pole and back, as a box around a polar cap does, has no edge there. So a hole can take the pole out of it, whether that hole is written the same way or goes around the pole.
 - Where a hole strays outside its ring and is let through, it doesn't stretch the latitudes or the reach.
 - Overlapping polygons aren't merged, so the overlap counts toward the centroid once for each.

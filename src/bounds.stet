@@ -71,7 +71,7 @@ pub fn Bounds.of(region: Region) -> Bounds {
     north = max(north, high)
   }
 
-  spans = region.polygons.map(polygon => polygon.outer.longitudes())
+  spans = region.polygons.flat_map(polygon => polygon.outer.longitudes())
   Bounds { longitudes: longitudes.cover(spans), south, north }
 }
 

@@ -67,3 +67,16 @@ test "the longitudes are the narrowest that hold every polygon" (
 
   expect found.width() == F64(360 - longest_gap)
 }
+
+test "a ring from pole to pole has the longitudes of its inside, and no others" {
+  pole = each(90.0, -90.0)
+  far_side: List<Point> = [at(100.0, -pole), at(0.0, -pole)]
+  (near_side, east): (List<Point>, F64) = each(
+    ([at(0.0, pole), at(100.0, pole)], 100.0),
+    ([at(0.0, pole), at(-130.0, pole), at(100.0, pole)], 100.0),
+    ([at(0.0, pole), at(170.0, pole), at(100.0, pole)], 100.0),
+    ([at(0.0, pole), at(130.0, pole), at(130.0, 0.0), at(120.0, pole), at(100.0, pole)], 130.0),
+  )
+
+  expect Bounds.of(region_of([near_side + far_side])).longitudes == Span { west: 0.0, east }
+}

@@ -23,26 +23,37 @@ pub fn Span.at(self, fraction: F64) -> F64 { @west + @width() * fraction }
 
 pub fn Span.has(self, longitude: F64) -> Bool { (longitude - @west).floor_mod(360.0) <= @width() }
 
-// Returns the narrowest span that has all of these in it, by leaving out their widest gap.
-pub fn cover(spans: [Span]) -> Span {
-  require not spans.is_empty()
+pub fn Span.widened_to(self, longitude: F64) -> Span {
+  Span { west: min(@west, longitude), east: max(@east, longitude) }
+}
 
+// Returns the stretches that none of these spans has, apart from those that rounding could leave.
+pub fn gaps(spans: [Span]) -> List<Span> {
   var eastward = spans.map(span => {
     west = wrap_longitude(span.west)
     Span { west, east: west + span.width() }
   })
 
   eastward.sort_by(span => span.west)
-  farthest = eastward.max_by(span => span.east) else panic("there's a span")
-  var covered_to = farthest.east - 360.0, widest_gap = rounding_error, narrowest = whole_globe
+  farthest = eastward.max_by(span => span.east) else return [whole_globe]
+  var covered_to = farthest.east - 360.0, found = List<Span>()
   for span in eastward {
-    if span.west - covered_to > widest_gap {
-      widest_gap = span.west - covered_to
-      narrowest = Span { west: span.west, east: covered_to + 360.0 }
+    if span.west - covered_to > rounding_error {
+      found.push(Span { west: covered_to, east: span.west })
     }
 
     covered_to = max(covered_to, span.east)
   }
 
-  narrowest
+  found
+}
+
+// Returns the narrowest span that has all of these in it, by leaving out their widest gap, or the
+// first of those that tie.
+pub fn cover(spans: [Span]) -> Span {
+  require not spans.is_empty()
+
+  found = gaps(spans)
+  widest = found.max_by(gap => gap.width()) else return whole_globe
+  Span { west: widest.east, east: widest.west + 360.0 }
 }

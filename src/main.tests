@@ -1075,3 +1075,13 @@ test "a wide sector that reaches a pole keeps its longitudes, and its map doesn'
     expect run_command("", input: input) == CommandResult { stdout }
   })
 }
+
+test "an edge along a pole only gets a note if the ring touches the other pole too" {
+  pole = each(90.0, -90.0)
+  rim: List<Point> = [at(-100.0, 0.0), at(0.0, 0.0), at(100.0, 0.0)]
+  sector = advise(multipolygon([rim + [at(100.0, pole), at(-100.0, pole)]]))
+  expect sector.report.contains("Longitudes: 100°W eastward to 100°E\n") and sector.note is none
+
+  lune = advise(multipolygon([box(-100.0, -pole, 100.0, pole)]))
+  expect lune.report.contains("Longitudes: 100°E eastward to 100°W\n") and lune.note is not none
+}

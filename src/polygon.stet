@@ -60,6 +60,7 @@ fn orient_belt(edit outer: Ring, edit holes: List<Ring>) {
   if hole.pole == outer.pole and not is_clearly_larger(hole.mass.area, outer.mass.area) { return }
   is_hole_north = hole.around(:north).mass.area < outer.around(:north).mass.area
   pole: Pole = if is_hole_north { :north } else { :south }
+  if not outer.can_enclose(pole) or not hole.can_enclose(pole) { return }
   outer = outer.around(pole)
   hole = hole.around(pole)
 }
@@ -140,9 +141,10 @@ pub fn Polygon.encloses(self, point: Point) -> Bool {
 
 // However small it is, a hole that's beyond its ring's bounds may be an island that would be lost.
 fn Polygon.has_distant_hole(self) -> Bool {
-  (span, (south, north)) = (@outer.longitudes(), @outer.latitudes())
+  (spans, (south, north)) = (@outer.longitudes(), @outer.latitudes())
   @holes.any(hole => {
     (low, high) = hole.latitudes()
-    not (span.has(hole.longitudes().at(0.5)) and south <= (low + high) / 2.0 <= north)
+    not south <= (low + high) / 2.0 <= north
+      or hole.longitudes().any(part => not spans.any(span => span.has(part.at(0.5))))
   })
 }

@@ -170,3 +170,24 @@ test "a cap, a belt and the whole globe are judged by their exact areas" {
   expect_area(with_hole(parallel(-10.0), parallel(20.0)), zone_area(-10.0, 20.0, 360.0), 1e-8)
   expect_area(region_of([box(-180.0, -90.0, 180.0, 90.0)]), 4.0 * pi * earth_radius.powi(2), 1e-8)
 }
+
+test "a hole around the other pole doesn't turn a sector inside out" {
+  side = each(1.0, -1.0)
+  corners = [(30.0, -60.0), (160.0, -60.0), (290.0, -60.0), (290.0, 90.0), (30.0, 90.0)]
+  sector = corners.map(((longitude, latitude)) => at(longitude, side * latitude))
+  expect with_hole(sector, parallel(side * -70.0)) fails Refusal { problem: :tangled, .. }
+}
+
+test "a hole in a sector may reach its pole, but can't lie in its gap" {
+  rim: List<Point> = [at(30.0, 0.0), at(160.0, 0.0), at(290.0, 0.0)]
+  sector = rim + [at(290.0, 90.0), at(30.0, 90.0)]
+  hole: List<Point> = [
+    at(160.0, 80.0),
+    at(280.0, 80.0),
+    at(280.0, 90.0),
+    at(40.0, 90.0),
+    at(40.0, 80.0),
+  ]
+  expect with_hole(sector, hole) succeeds
+  expect with_hole(sector, box(-20.0, 50.0, -19.9, 50.1)) fails Refusal { problem: :tangled, .. }
+}

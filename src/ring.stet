@@ -4,7 +4,7 @@ import vectors { Vec3, vec3 }
 import extra/space
 import ./longitudes { Span, surplus_turns }
 import ./seam { Seam }
-import ./sphere { Point, Pole, rounding_error }
+import ./sphere { Point, Pole, is_along_pole, only_pole_followed, rounding_error }
 
 // A long edge is measured in pieces of at most this many degrees.
 const longest_piece = 0.5
@@ -51,7 +51,8 @@ pub spec fn passes_latitudes(path: [Point], points: [Point]) -> Bool {
 }
 
 // The points may run in either direction, and needn't repeat the first at the end. A ring that goes
-// around the globe encloses the smaller of its two sides, or the northern one if they tie.
+// around the globe encloses the smaller of its two sides, or the northern one if they tie. But if
+// it follows just one pole, it encloses that side.
 pub fn Ring.new(points: [Point]) -> Ring {
   require not points.is_empty()
 
@@ -59,8 +60,13 @@ pub fn Ring.new(points: [Point]) -> Ring {
 
   path = unroll(points)
   if turns(path) == 0.0 { return enclose(path, none) }
+  if only_pole_followed(path[1..]) is some(pole) { return enclose(path, pole) }
   northern = enclose(path, :north)
   if is_clearly_larger(northern.mass.area, tau) { enclose(path, :south) } else { northern }
+}
+
+pub fn Ring.can_enclose(self, pole: Pole) -> Bool {
+  (only_pole_followed(@path[1..]) else pole) == pole
 }
 
 // Returns the side of the same line that has this pole in it.
@@ -104,13 +110,35 @@ pub fn Ring.perimeter(self) -> F64 {
   total
 }
 
-pub fn Ring.longitudes(self) -> Span {
-  var span = Span { west: @path[0].longitude, east: @path[0].longitude }
-  for point in @path {
-    span = Span { west: min(span.west, point.longitude), east: max(span.east, point.longitude) }
+// Returns the longitudes of what it encloses. An edge along a pole has none of its own, so there's
+// a span for each stretch between such edges, and they may overlap.
+pub fn Ring.longitudes(self) -> List<Span> {
+  var spans = List<Span>(), stretch: Span? = none
+  for index in 1..@path.size {
+    (start, end) = (@path[index - 1], @path[index])
+    if not is_along_pole(start, end) {
+      so_far = stretch else Span { west: start.longitude, east: start.longitude }
+      stretch = so_far.widened_to(end.longitude)
+    } else if stretch.take() is some(span) {
+      spans.push(span)
+    }
   }
 
-  span
+  // The last stretch runs on into the first, unless the path begins along a pole.
+  if stretch is some(last) {
+    if spans.is_empty() or is_along_pole(@path[0], @path[1]) {
+      spans.push(last)
+    } else {
+      shift = 360.0 * turns(@path)
+      spans[0] = spans[0].widened_to(last.west - shift).widened_to(last.east - shift)
+    }
+  }
+
+  // A meridian that meets no edge may still be inside, from one pole to the other.
+  if @latitudes() != (-90.0, 90.0) { return spans }
+  spans + longitudes.gaps(spans).filter(gap => {
+    @crossings(gap.at(0.5)).sum(found => if found.latitude < 0.0 { found.step } else { 0.0 }) > 0.0
+  })
 }
 
 // Returns the southern and northern limits of what it encloses.

@@ -69,7 +69,8 @@ test "a plot that's a meter wide keeps its centroid" {
 test "a box is the same in whichever turn of the globe its sides are written" {
   (west, east) = (each(-10.0, 350.0), each(10.0, -350.0))
   ring = Ring([at(west, -5.0), at(east, -5.0), at(east, 5.0), at(west, 5.0)])
-  expect ring.longitudes().width() == 20.0 and distance(ring.centroid(), at(0.0, 0.0)) < 1e-9
+  expect ring.longitudes().map(span => span.width()) == [20.0]
+    and distance(ring.centroid(), at(0.0, 0.0)) < 1e-9
 }
 
 test "a box around the world may repeat any of its corners" {

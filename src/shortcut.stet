@@ -2,7 +2,7 @@
 // settle which way the analyst meant, so she's told.
 import ./longitudes { surplus_turns }
 import ./outline { Outline }
-import ./sphere { Point, rounding_error }
+import ./sphere { Point, is_along_pole, rounding_error, touches_both_poles }
 
 // An edge that's taken to span fewer degrees of longitude than lie between its ends as written.
 pub data Shortcut { name: Text, from: F64, to: F64, degrees: F64 }
@@ -13,11 +13,14 @@ pub fn Shortcut.message(self) -> Text {
     + "point in its middle."
 }
 
-// The edge is the one that starts at this corner, so the last one closes the ring.
+// The edge is the one that starts at this corner, so the last one closes the ring. An edge along a
+// pole has no short or long way, unless the ring touches the other pole too.
 spec fn is_shortened(ring: [Point], corner: Int) -> Bool {
   0 <= corner < ring.size
     and shortened_span(ring[(corner + 1) % ring.size].longitude - ring[corner].longitude)
       is not none
+    and (touches_both_poles(ring)
+      or not is_along_pole(ring[corner], ring[(corner + 1) % ring.size]))
 }
 
 spec fn has_shortened_edge(ring: [Point]) -> Bool {
@@ -51,11 +54,14 @@ pub fn widest(outlines: [Outline]) -> Shortcut? {
 fn keep_widest(edit found: Shortcut?, name: Str, ring: [Point]) {
   claim (found is not none) == (old found is not none or has_shortened_edge(ring))
 
+  is_pole_to_pole = touches_both_poles(ring)
   for corner in 0..ring.size {
     invariant (found is not none)
       == (old found is not none or any done in 0..corner { is_shortened(ring, done) })
 
-    (from, to) = (ring[corner].longitude, ring[(corner + 1) % ring.size].longitude)
+    (start, end) = (ring[corner], ring[(corner + 1) % ring.size])
+    if is_along_pole(start, end) and not is_pole_to_pole { continue }
+    (from, to) = (start.longitude, end.longitude)
     degrees = shortened_span(to - from) else continue
     if found is some(earlier) and degrees <= earlier.degrees + rounding_error { continue }
     found = Shortcut { name, from, to, degrees }

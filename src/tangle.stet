@@ -25,7 +25,8 @@ pub fn is_tangled(outer: Ring, holes: [Ring], least_area: F64) -> Bool {
 
   // The sound part is within the ring's bounds, so a scribble needn't be measured to its end.
   (south, north) = outer.latitudes()
-  most_sound = outer.longitudes().width().to_radians() * (north - south).to_radians()
+  width = outer.longitudes().sum(span => span.width())
+  most_sound = width.to_radians() * (north - south).to_radians()
   areas = measure(world, enough: most_tangled_share * max(most_sound, least_area))
   areas.tangled > most_tangled_share * max(areas.sound, least_area)
 }
