@@ -1085,3 +1085,36 @@ test "an edge along a pole only gets a note if the ring touches the other pole t
   lune = advise(multipolygon([box(-100.0, -pole, 100.0, pole)]))
   expect lune.report.contains("Longitudes: 100°E eastward to 100°W\n") and lune.note is not none
 }
+
+test "a spur at either crossing of the antimeridian leaves a box a box" with scenarios {
+  northern = "[[[170,60],[180,60],[-180,60],[-160,60],[-160,70],[-180,70],[-180,70.001],"
+    + "[180,70.001],[180,70],[170,70],[170,60]]]"
+  stdout = """
+    Recommended: conic (Albers equal-area conic)
+    Center: 64.9404°N 175°W
+    Standard parallels: 61.6668°N and 68.3342°N
+    Parameters: +proj=aea +lat_0=64.9404 +lon_0=-175 +lat_1=61.6668 +lat_2=68.3342 +datum=WGS84 +units=m
+
+    Scores:
+      conic       100
+      azimuthal    94
+      cylindrical  67
+
+    Region:
+      Centroid: 64.9404°N 175°W
+      Latitudes: 60°N to 70.001°N
+      Longitudes: 170°E eastward to 160°W
+      Reach: 943 km
+      By direction: 631 km north, 827 km east, 549 km south, 827 km west
+
+    """
+
+  with_tool(() => {
+    expect run_command("", input: multipolygon_json([northern])) == CommandResult { stdout }
+  })
+
+  southern = "[[[170,60],[180,60],[180,59.999],[-180,59.999],[-180,60],[-160,60],[-160,70],"
+    + "[-180,70],[180,70],[170,70]]]"
+  unbroken = "[[[170,60],[180,60],[180,59.999],[180,60],[200,60],[200,70],[170,70]]]"
+  expect report_for(multipolygon_json([southern])) == report_for(multipolygon_json([unbroken]))
+}
