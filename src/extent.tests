@@ -1,8 +1,8 @@
 import random
 import ./outline { Refusal }
 import ./shapes {
-  AnyLongitude, as_written, at, box, circle, distance, parallel, region_of, travel, with_hole,
-  with_holes,
+  AnyLongitude, as_written, at, box, circle, distance, parallel, region_of, rewritten, travel,
+  with_hole, with_holes,
 }
 
 fn Reach.is_near(self, other: Reach, tolerance: F64) -> Bool {
@@ -127,13 +127,6 @@ fn caps_through_pole(coast: [Point], pole: F64) -> List<List<Point>> {
     edge + [at(180.0, pole), at(-180.0, pole)],
     edge + [at(180.0, pole * 0.99), at(180.0, pole), at(0.0, pole), at(-180.0, pole)],
   ]
-}
-
-// Returns the same ring in either direction, from any corner.
-fn rewritten(ring: [Point], edit rng: random.Rng) -> List<Point> {
-  first = rng.below(ring.size)
-  turned = ring[first..] + ring[..first]
-  if rng.below(2) == 0 { turned.reversed() } else { turned }
 }
 
 test "a belt is measured the same however its rings take the poles out" (seed: u64) {

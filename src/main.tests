@@ -2,7 +2,7 @@
 import random
 import server/scenarios { CommandResult, run_command }
 import ./model { Island, Rectangle, expected_advice }
-import ./shapes { AnyLongitude, at, box, parallel }
+import ./shapes { AnyLongitude, as_written, at, box, parallel, rewritten }
 import ./sphere { Point }
 
 const bering: [u8] = embed "../samples/bering.geojson"
@@ -1117,4 +1117,73 @@ test "a spur at either crossing of the antimeridian leaves a box a box" with sce
     + "[-180,70],[180,70],[170,70]]]"
   unbroken = "[[[170,60],[180,60],[180,59.999],[180,60],[200,60],[200,70],[170,70]]]"
   expect report_for(multipolygon_json([southern])) == report_for(multipolygon_json([unbroken]))
+}
+
+// Returns a ring that runs on past 180 as it would be if it were cut there and stitched together,
+// with an edge from 180 to -180 at any corner of each crossing. It can't begin at a crossing.
+fn stitched(ring: [Point], edit rng: random.Rng) -> List<Point> {
+  var written = List<Point>(), run = List<Point>(), is_east = ring[0].longitude > 180.0
+  for corner in ring + [ring[0]] {
+    if corner.longitude == 180.0 {
+      run.push(corner)
+      continue
+    }
+
+    before = if is_east { -180.0 } else { 180.0 }
+    if not run.is_empty() {
+      joint = rng.below(run.size)
+      written.append(run[..joint + 1].map(stop => at(before, stop.latitude)))
+      written.append(run[joint..].map(stop => at(-before, stop.latitude)))
+      run.clear()
+    }
+
+    written.push(at(as_written(corner.longitude), corner.latitude))
+    is_east = corner.longitude > 180.0
+  }
+
+  written
+}
+
+// Returns the corners where a coast crosses the antimeridian, going out and back by the overshoot.
+fn crossing(latitude: F64, overshoot: F64) -> List<Point> {
+  [at(180.0, latitude), at(180.0, latitude + overshoot), at(180.0, latitude)]
+}
+
+test "a region with spurs at the antimeridian gets the same report when it's stitched there" (
+  seed: u64,
+) {
+  var rng = random.new(seed)
+  side = [1.0, -1.0][rng.below(2)]
+  (west, east) = (179.0 - 150.0 * rng.float(), 181.0 + 150.0 * rng.float())
+  (near, far) = (side * (30.0 + 40.0 * rng.float()), side * (80.0 * rng.float() - 60.0))
+
+  // One spur may have any length. Two long ones would be a belt with a notch, as README.md says.
+  short = [0.0, 0.001, -0.001, 0.009]
+  (first, second) = (short[rng.below(4)], short[rng.below(4)])
+  long = 30.0 * rng.float() - 15.0
+  shapes: List<List<Point>> = [
+    // These are two boxes, a sector, and a cap that's written as its coast.
+    [at(west, far)]
+      + crossing(far, first)
+      + [at(east, far), at(east, near)]
+      + crossing(near, second)
+      + [at(west, near)],
+    [at(west, far)]
+      + crossing(far, 0.0)
+      + [at(east, far), at(east, near)]
+      + crossing(near, long)
+      + [at(west, near)],
+    [at(west, far)]
+      + crossing(far, first)
+      + [at(east, far), at(east, side * 90.0), at(west, side * 90.0)],
+    [at(0.0, near + 1.0), at(90.0, near - 2.0)] + crossing(near, first) + [at(270.0, near - 3.0)],
+  ]
+
+  for ring in shapes {
+    expected = report_for(multipolygon([ring]))
+    for _ in 0..4 {
+      written = rewritten(stitched(ring, edit rng), edit rng)
+      expect report_for(multipolygon([written])) == expected
+    }
+  }
 }

@@ -1,4 +1,5 @@
 // Shapes that the tests share. They use textbook trigonometry, and none of the program's.
+import random
 import ./outline { Outline }
 import ./region { Region }
 import ./sphere { Point }
@@ -53,6 +54,13 @@ pub fn bearing(from: Point, to: Point) -> F64 {
   east = (to.longitude - from.longitude).to_radians()
   northward = start.cos() * end.sin() - start.sin() * end.cos() * east.cos()
   (east.sin() * end.cos()).atan2(northward).to_degrees()
+}
+
+// Returns the same ring in either direction, from any corner.
+pub fn rewritten(ring: [Point], edit rng: random.Rng) -> List<Point> {
+  first = rng.below(ring.size)
+  turned = ring[first..] + ring[..first]
+  if rng.below(2) == 0 { turned.reversed() } else { turned }
 }
 
 // Each ring is a polygon of its own.
