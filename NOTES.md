@@ -42,7 +42,7 @@ Geometry:
 - A ring may run in either direction, and needn't repeat its first point.
 - An edge that spans exactly 180° of longitude goes the way that it's written.
 - There's at most one note, about the shortened edge that spans the most as it was taken, or the first of those within a billionth of a degree of each other. Holes' edges and closing edges count. It gives the longitudes as they were read, so 350 stays 350, and 180.00000000000006 is 180. A refused input gets no note.
-- An edge from -180 to 180 goes all the way around if the ring runs along the antimeridian to it and back from it, as in a box around the world. Otherwise it has no length.
+- README.md's rule for an edge from -180 to 180 goes for any edge that spans exactly 360°, such as one from 0 to 360. A run along its meridian is measured from where the ring joins that meridian, whatever it does on the way.
 - A ring that touches both poles can't be settled by an edge along one of them, so its edges there go the short way like any other.
 - Unless it has an edge along the only pole that it touches, a ring around the globe encloses its smaller side, or the northern one if they tie. So a ring along the equator encloses the north, in either direction, and the south has to be written as a box. With a hole that also goes around, it encloses the belt between the two.
 - A ring that runs along a meridian to a pole and back, as a box around a polar cap does, has no edge there. So a hole can take the pole out of it, whether that hole is written the same way or goes around the pole.

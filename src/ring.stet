@@ -2,6 +2,7 @@
 import math { tau }
 import vectors { Vec3, vec3 }
 import extra/space
+import ./full_turn
 import ./longitudes { Span, surplus_turns }
 import ./seam { Seam }
 import ./sphere { Point, Pole, is_along_pole, only_pole_followed, rounding_error }
@@ -201,6 +202,7 @@ fn unroll(points: [Point]) -> List<Point> {
   if corners.size > 1 and corners[0] == corners[corners.size - 1] { _ = corners.pop() }
 
   prove passes_latitudes(corners, points)
+  full_turns = full_turn.find(corners)
   var path: List<Point> = [corners[0]], shift = 0.0
   for index in 0..corners.size {
     invariant path.size == index + 1
@@ -208,9 +210,8 @@ fn unroll(points: [Point]) -> List<Point> {
       identical(path[at].latitude, corners[at].latitude)
     }
 
-    (before, start) = (corners[(index - 1).floor_mod(corners.size)], corners[index])
-    (end, after) = (corners[(index + 1) % corners.size], corners[(index + 2) % corners.size])
-    if not is_full_turn(before, start, end, after) {
+    (start, end) = (corners[index], corners[(index + 1) % corners.size])
+    if not full_turns.has(index) {
       shift -= 360.0 * surplus_turns(end.longitude - start.longitude)
     }
 
@@ -218,15 +219,6 @@ fn unroll(points: [Point]) -> List<Point> {
   }
 
   path
-}
-
-// An edge from -180 to 180 usually goes nowhere. But if the ring comes up the antimeridian to it
-// and goes back down afterward, or the reverse, it's the long side of a box around the whole globe.
-fn is_full_turn(before: Point, start: Point, end: Point, after: Point) -> Bool {
-  (end.longitude - start.longitude).abs() == 360.0
-    and before.longitude == start.longitude
-    and after.longitude == end.longitude
-    and (start.latitude - before.latitude) * (after.latitude - end.latitude) < 0.0
 }
 
 // Visits the two ends of each short piece of the path.

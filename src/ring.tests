@@ -102,3 +102,56 @@ test "a ring that halves the globe encloses the north at any longitude" (longitu
 test "a ring just south of the equator encloses the south" {
   expect Ring(parallel(-0.0001)).pole == :south
 }
+
+fn ring_of(corners: [(F64, F64)]) -> Ring {
+  Ring(corners.map(((longitude, latitude)) => at(longitude, latitude)))
+}
+
+fn belt_area(south: F64, north: F64) -> F64 { cap_area(90.0 - south) - cap_area(90.0 - north) }
+
+test "a box around the world may be thin, and have corners along its sides" {
+  north = each(60.001, 60.009, 60.011, 70.0, 90.0)
+  south_side: List<(F64, F64)> =
+    each([(-180.0, 60.0), (180.0, 60.0)], [(-180.0, 60.0), (0.0, 60.0), (180.0, 60.0)])
+  east_side: List<(F64, F64)> = each([], [(180.0, north - 0.0005)])
+  ring = ring_of(south_side + east_side + [(180.0, north), (-180.0, north)])
+  expect ring.pole is none and ring.mass.area.is_near(belt_area(60.0, north), 1e-9)
+}
+
+test "a box around the world may overshoot at a corner" {
+  var corners = box(-180.0, -20.0, 180.0, 20.0)
+  (index, longitude, latitude) =
+    each((2, 180.0, -20.001), (2, 180.0, 20.001), (4, -180.0, 20.001), (4, -180.0, -20.001))
+  corners.insert(index, at(longitude, latitude))
+  expect Ring(corners).mass.area.is_near(belt_area(-20.0, 20.0), 1e-9)
+}
+
+test "two runs along the antimeridian are spurs up to 0.01°, and then a belt's sides" {
+  run = each(0.009, 0.011, 5.0)
+  (south, north) = (60.0 - run, 70.0 + run)
+  southern = [
+    (170.0, 60.0),
+    (180.0, 60.0),
+    (180.0, south),
+    (-180.0, south),
+    (-180.0, 60.0),
+    (-160.0, 60.0),
+  ]
+  northern = [
+    (-160.0, 70.0),
+    (-180.0, 70.0),
+    (-180.0, north),
+    (180.0, north),
+    (180.0, 70.0),
+    (170.0, 70.0),
+  ]
+  notch = belt_area(60.0, 70.0) / 12.0
+  expected = if run < 0.01 { notch } else { belt_area(south, north) - notch }
+  expect ring_of(southern[..] + northern).mass.area.is_near(expected, 1e-9)
+}
+
+test "a box around a pole may have a notch that reaches the pole" {
+  notch = [(180.0, 70.0), (170.0, 70.0), (170.0, 90.0)]
+  ring = ring_of([(-180.0, 90.0), (-180.0, 60.0), (180.0, 60.0)] + notch)
+  expect ring.mass.area.is_near(cap_area(30.0) - cap_area(20.0) / 36.0, 1e-9)
+}
