@@ -1187,3 +1187,58 @@ test "a region with spurs at the antimeridian gets the same report when it's sti
     }
   }
 }
+
+test "a hole across the antimeridian is taken out of a belt" with scenarios {
+  hole = "[[105,-70],[255,-70],[255,70],[105,70],[105,-70]]"
+  compared = """
+    Recommended: azimuthal (Lambert azimuthal equal-area)
+    Center: 0° 0°
+    Parameters: +proj=laea +lat_0=0 +lon_0=0 +datum=WGS84 +units=m
+
+    Scores:
+      azimuthal   100
+      cylindrical  91
+      conic         0
+
+    Region:
+      Centroid: 0° 0°
+      Latitudes: 75°S to 75°N
+      Longitudes: all
+      Reach: 12231 km
+      By direction: 12231 km north, 11675 km east, 12231 km south, 11675 km west
+
+    Comparison:
+      azimuthal: scale 0.5736 to 1.7434
+        +proj=laea +lat_0=0 +lon_0=0 +datum=WGS84 +units=m
+      cylindrical: scale 0.3207 to 3.1180
+        +proj=cea +lon_0=0 +k_0=0.807 +datum=WGS84 +units=m
+      conic: no map
+      Least distortion: azimuthal
+
+    """
+
+  conformal = """
+    Recommended: azimuthal (stereographic)
+    Center: 0° 0°
+    Parameters: +proj=stere +lat_0=0 +lon_0=0 +k_0=0.5736 +datum=WGS84 +units=m
+
+    Scores:
+      azimuthal   100
+      conic         0
+      cylindrical   0
+
+    Region:
+      Centroid: 0° 0°
+      Latitudes: 88°S to 88°N
+      Longitudes: all
+      Reach: 12231 km
+      By direction: 12231 km north, 11675 km east, 12231 km south, 11675 km west
+
+    """
+
+  (options, edge, stdout) = each(("--compare", 75.0, compared), ("--keep shape", 88.0, conformal))
+  input = multipolygon_json(["[{ring_json(box(-180.0, -edge, 180.0, edge))},{hole}]"])
+  with_tool(() => {
+    expect run_command(options, input: input) == CommandResult { stdout }
+  })
+}
