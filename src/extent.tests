@@ -1,4 +1,5 @@
 import random
+import ./band { latitudes_about }
 import ./outline { Refusal }
 import ./shapes {
   AnyLongitude, as_written, at, box, circle, distance, parallel, region_of, rewritten, travel,
@@ -191,4 +192,51 @@ test "sectors are the ground that they cover, whichever way their ring goes alon
   (found, expected) = (measure(region_of([rewritten(ring, edit rng)])), measure(region_of(boxes)))
   expect found.bounds == expected.bounds
   expect distance(found.center, expected.center) < 1e-6
+}
+
+// Returns a coast that goes east around the globe, and ends a step farther north than it began.
+fn coast_from(longitude: F64, latitude: F64, step: F64 = 0.0) -> List<Point> {
+  List.filled_by(3, third => at(longitude + 120.0 * F64(third), latitude))
+    + [at(longitude + 360.0, latitude + step)]
+}
+
+// Returns the same coast, beginning a third of the way back.
+fn begun_earlier(coast: [Point]) -> List<Point> {
+  coast[2..].map(corner => at(corner.longitude - 360.0, corner.latitude)) + coast[..3]
+}
+
+// Expects the same reach from a point, and the same least and greatest distances, which give a
+// range.
+fn expect_same_edges(center: Point, region: Region, expected: Region) {
+  expect reach_from(center, region).is_near(reach_from(center, expected), 0.005)
+  (south, north) = latitudes_about(center, region.polygons[0])
+  (low, high) = latitudes_about(center, expected.polygons[0])
+  expect south.is_near(low, 1e-4) and north.is_near(high, 1e-4)
+}
+
+fn any_cut(edit rng: random.Rng) -> F64 { [-180.0, 0.0, -F64(rng.below(340))][rng.below(3)] }
+
+test "where a belt is cut open is no edge, although a hole lies across the cut" (seed: u64) {
+  var rng = random.new(seed)
+  (south, north, cut) = (-40.0 - 45.0 * rng.float(), 40.0 + 45.0 * rng.float(), any_cut(edit rng))
+  slant = [0.0, 9.0][rng.below(2)]
+  belt = coast_from(cut, south) + coast_from(cut - slant, north).reversed()
+  lake = box(cut - 20.0, -1.0 - 30.0 * rng.float(), cut + 1.0 + 90.0 * rng.float(), 30.0)
+  uncut = with_holes(parallel(south), [parallel(north), lake])
+  inside = at(cut - 10.0 * rng.float(), 20.0 * rng.float())
+  for center in [inside, inside.antipode(), at(360.0 * rng.float(), 80.0 * rng.float())] {
+    expect_same_edges(center, with_hole(rewritten(belt, edit rng), lake), uncut)
+  }
+}
+
+test "nor is the cut in a hole that's a belt, apart from any steps in its coasts" (seed: u64) {
+  var rng = random.new(seed)
+  (south, north, cut) = (-20.0 - 40.0 * rng.float(), 20.0 + 40.0 * rng.float(), any_cut(edit rng))
+  lower = coast_from(cut, south, step: [0.0, 5.2, -0.1][rng.below(3)])
+  upper = coast_from(cut, north, step: [0.0, -7.7, 0.3][rng.below(3)])
+  world = box(-180.0, -90.0, 180.0, 90.0)
+  caps = with_hole(world, rewritten(lower + upper.reversed(), edit rng))
+  cut_far_away = with_hole(world, begun_earlier(lower) + begun_earlier(upper).reversed())
+  inside = at(cut + 4.0 * rng.float() - 2.0, [south + 3.0, north - 4.0, 0.0][rng.below(3)])
+  for center in [inside, inside.antipode()] { expect_same_edges(center, caps, cut_far_away) }
 }
