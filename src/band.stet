@@ -16,10 +16,12 @@ pub fn latitudes_about(pole: Point, polygon: Polygon) -> (F64, F64) {
 }
 
 fn greatest_height(pole: Point, polygon: Polygon, on_outer_ring: F64) -> F64 {
-  // A hole's edge can only be the highest if the pole is inside the outer ring.
   if not polygon.encloses(pole) { return on_outer_ring }
   if polygon.contains(pole) { return 1.0 }
-  var greatest = on_outer_ring
+
+  // The pole is in a hole, so that hole's edge is the highest. The outer ring may pass through the
+  // hole where it's no edge at all, as the sides of a belt do.
+  var greatest = -1.0
   for hole in polygon.holes {
     greatest = max(greatest, edge_heights(pole.to_vector(), hole).high)
   }

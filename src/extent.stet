@@ -37,12 +37,13 @@ pub spec fn falls_short(reach: Reach, other: Reach) -> Bool {
 }
 
 // The reach goes as far as the polygon's outer ring does, in every direction. If that ring encloses
-// the center's antipode, it goes as far as each hole does too.
+// the center's antipode, it goes as far as each hole does instead.
 pub spec fn takes_in(reach: Reach, center: Point, polygon: Polygon) -> Bool {
-  not falls_short(reach, ring_reach(center, polygon.outer))
-    and if polygon.encloses(center.antipode()) {
-      every hole in polygon.holes { not falls_short(reach, ring_reach(center, hole)) }
-    }
+  if polygon.encloses(center.antipode()) {
+    every hole in polygon.holes { not falls_short(reach, ring_reach(center, hole)) }
+  } else {
+    not falls_short(reach, ring_reach(center, polygon.outer))
+  }
 }
 
 pub data Extent {
@@ -110,11 +111,12 @@ fn reach_from(center: Point, region: Region) -> Reach {
 fn polygon_reach(center: Point, polygon: Polygon) -> Reach {
   claim takes_in(result, center, polygon)
 
-  // A hole's edge can only be the farthest if the far side of the globe is inside the outer ring.
-  var reach = ring_reach(center, polygon.outer)
-  if not polygon.encloses(center.antipode()) { return reach }
+  if not polygon.encloses(center.antipode()) { return ring_reach(center, polygon.outer) }
+
+  // The far side of the globe is in a hole, so that hole's edge is around all the rest. The outer
+  // ring may pass through the hole where it's no edge at all, as the sides of a belt do.
+  var reach = Reach.uniform(0.0)
   for at, hole in polygon.holes {
-    invariant not falls_short(reach, ring_reach(center, polygon.outer))
     invariant every done in polygon.holes[..at] { not falls_short(reach, ring_reach(center, done)) }
 
     reach = reach.union(ring_reach(center, hole))
