@@ -46,6 +46,7 @@ Geometry:
 - A ring that touches both poles can't be settled by an edge along one of them, so its edges there go the short way like any other.
 - Unless it has an edge along the only pole that it touches, a ring around the globe encloses its smaller side, or the northern one if they tie. So a ring along the equator encloses the north, in either direction, and the south has to be written as a box. With a hole that also goes around, it encloses the belt between the two.
 - A ring that runs along a meridian to a pole and back, as a box around a polar cap does, has no edge there. So a hole can take the pole out of it, whether that hole is written the same way or goes around the pole.
+- Where the two sides of a box around the world meet, they're no edge, whether that box is a ring or a hole.
 - Where a hole strays outside its ring and is let through, it doesn't stretch the latitudes or the reach.
 - Overlapping polygons aren't merged, so the overlap counts toward the centroid once for each.
 - A hole that shares an edge with its ring isn't looked for. It counts toward the centroid, but the bounds and the reach are the whole ring's.
@@ -64,7 +65,7 @@ Choosing:
 - An equal-area normal cylinder's `+k_0` is the mean cosine of the region's band of latitudes.
 
 Conformal maps and ranges:
-- A hole's edge counts toward a range, except where it strays outside its ring. A ring's run along a meridian to a pole and back isn't an edge here either.
+- A hole's edge counts toward a range, except where it strays outside its ring. A ring's run along a meridian to a pole and back isn't an edge here either, and nor are the sides of a box around the world.
 - An edge that a hole shares with its ring counts toward a range, which can then be wider than that of what the hole leaves.
 - Maps are judged on the sphere alone. No limit of PROJ's own rules one out.
 - The limit of twentyfold is judged before the scales are rounded.

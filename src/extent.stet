@@ -128,7 +128,7 @@ fn polygon_reach(center: Point, polygon: Polygon) -> Reach {
 pub fn ring_reach(center: Point, ring: Ring) -> Reach {
   rotation = rotation_to_pole(center)
   var reach = Reach.uniform(0.0)
-  ring.for_each_point(point => {
+  ring.for_each_edge_piece((point, _) => {
     rotated = rotation.rotate(point.to_vector())
     distance = space.angle_between(rotated, vec3(0.0, 0.0, 1.0)).to_degrees()
     offset = rotated.xy().normalize_or_zero() * distance

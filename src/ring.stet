@@ -3,6 +3,7 @@ import math { tau }
 import vectors { Vec3, vec3 }
 import extra/space
 import ./full_turn
+import ./joint { Joint }
 import ./longitudes { Span, surplus_turns }
 import ./seam { Seam }
 import ./sphere { Point, Pole, is_along_pole, only_pole_followed, rounding_error }
@@ -34,6 +35,7 @@ pub type Ring {
   pub readonly pole: Pole?,  // the pole that it goes around
   pub readonly seams: List<Seam>,
   pub readonly mass: Mass,
+  joints: List<Joint>,
   direction: F64,  // 1 if it runs clockwise on a map, and otherwise -1
 }
   // Only a ring that has a corner at a pole can have a seam there.
@@ -89,18 +91,13 @@ pub fn Ring.counterclockwise_path(self) -> List<Point> {
 
 pub fn Ring.is_on_seam(self, point: Point) -> Bool { @seams.any(found => found.has(point)) }
 
-// Visits points along the ring, including its corners, that are at most a short piece apart. It
-// skips the seams, which aren't edges.
-pub fn Ring.for_each_point(self, visit: fn(Point)) {
-  for_each_piece(@path, (start, _) => if not @is_on_seam(start) { visit(start) })
-}
-
-// Visits the two ends of each short piece of its edges, which leave out the seams.
+// Visits the two ends of each short piece of its edges, which leave out the seams and the joints.
+// Each piece ends at a place where another starts.
 pub fn Ring.for_each_edge_piece(self, visit: fn(Point, Point)) {
   for_each_piece(@path, (start, end) => {
     var piece = (start, end)
     for found in @seams { piece = found.trim(piece.0, piece.1) else return }
-    visit(piece.0, piece.1)
+    joint.for_each_part(@joints, piece.0, piece.1, visit)
   })
 }
 
@@ -184,7 +181,8 @@ fn enclose(path: [Point], pole: Pole?) -> Ring {
   mass = mass_from_parallel(path, pole?.latitude else path[0].latitude)
   direction = F64(1).copysign(mass.area)
   seams = Pole.all.filter_map(end => seam.find(path, pole, end))
-  Ring { path, pole, seams, mass: mass.times(direction), direction }
+  joints = if pole is none { joint.find(path) } else { [] }
+  Ring { path, pole, seams, joints, mass: mass.times(direction), direction }
 }
 
 // Returns how many times the path goes around the globe to the east.

@@ -1,6 +1,6 @@
 // On a flat map, a ring takes in a pole by running along a meridian to it and back, as a box around
 // a polar cap does. On the globe that's no edge, since the ring's inside is on both sides of it.
-import ./sphere { Point, Pole, rounding_error, wrap_longitude }
+import ./sphere { Point, Pole, follows_meridian, is_on_meridian }
 
 // It runs along a meridian, from the pole to the latitude where it meets the ring's real edge.
 pub data Seam { pole: Pole, longitude: F64, foot: F64 }
@@ -20,14 +20,6 @@ pub fn Seam.trim(self, start: Point, end: Point) -> (Point, Point)? {
 
 fn Seam.stop_at_foot(self, point: Point) -> Point {
   if @has(point) { Point { ..point, latitude: @foot } } else { point }
-}
-
-fn is_on_meridian(point: Point, longitude: F64) -> Bool {
-  wrap_longitude(point.longitude - longitude).abs() < rounding_error
-}
-
-fn follows_meridian(start: Point, end: Point) -> Bool {
-  (end.longitude - start.longitude).abs() < rounding_error
 }
 
 fn is_nearer(pole: Pole, latitude: F64, other: F64) -> Bool {

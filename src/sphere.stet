@@ -68,6 +68,14 @@ pub fn Point.antipode(self) -> Point {
   Point { longitude: wrap_longitude(@longitude + 180.0), latitude: -@latitude }
 }
 
+pub fn is_on_meridian(point: Point, longitude: F64) -> Bool {
+  wrap_longitude(point.longitude - longitude).abs() < rounding_error
+}
+
+pub fn follows_meridian(start: Point, end: Point) -> Bool {
+  (end.longitude - start.longitude).abs() < rounding_error
+}
+
 // On the globe, such an edge is just the pole.
 pub fn is_along_pole(start: Point, end: Point) -> Bool {
   start.latitude.abs() == 90.0 and end.latitude == start.latitude
