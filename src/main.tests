@@ -1242,3 +1242,32 @@ test "a hole across the antimeridian is taken out of a belt" with scenarios {
     expect run_command(options, input: input) == CommandResult { stdout }
   })
 }
+
+test "a band that nearly circles the globe reaches as far as its ends" with scenarios {
+  input = multipolygon_json([
+    "[[[-179.8,-10.2],[0,-10.2],[179.8,-10.2],[179.8,10.2],[0,10.2],[-179.8,10.2],[-179.8,-10.2]]]",
+  ])
+
+  stdout = """
+    Recommended: cylindrical (cylindrical equal-area)
+    Center: 0° 0°
+    Parameters: +proj=cea +lon_0=0 +k_0=0.9947 +datum=WGS84 +units=m
+
+    Scores:
+      cylindrical 100
+      azimuthal     9
+      conic         0
+
+    Region:
+      Centroid: 0° 0°
+      Latitudes: 10.2°S to 10.2°N
+      Longitudes: 179.8°W eastward to 179.8°E
+      Reach: 19993 km
+      By direction: 19694 km north, 19993 km east, 19694 km south, 19993 km west
+
+    """
+
+  with_tool(() => {
+    expect run_command("", input: input) == CommandResult { stdout }
+  })
+}
