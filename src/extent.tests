@@ -2,8 +2,8 @@ import random
 import ./band { latitudes_about }
 import ./outline { Refusal }
 import ./shapes {
-  AnyLongitude, as_written, at, box, circle, distance, parallel, region_of, rewritten, travel,
-  with_hole, with_holes,
+  AnyLongitude, as_written, at, box, circle, distance, parallel, region_of, rewritten,
+  search_offsets, travel, with_hole, with_holes,
 }
 
 fn Reach.is_near(self, other: Reach, tolerance: F64) -> Bool {
@@ -239,4 +239,46 @@ test "nor is the cut in a hole that's a belt, apart from any steps in its coasts
   cut_far_away = with_hole(world, begun_earlier(lower) + begun_earlier(upper).reversed())
   inside = at(cut + 4.0 * rng.float() - 2.0, [south + 3.0, north - 4.0, 0.0][rng.below(3)])
   for center in [inside, inside.antipode()] { expect_same_edges(center, caps, cut_far_away) }
+}
+
+// Half a kilometer, in degrees. Rounding to whole kilometers can add as much again.
+const half_kilometer = 0.5 / 111.195
+
+// Returns a triangle with an edge that passes by a point, at up to 170° or as little as 10 cm away.
+fn triangle_passing(point: Point, edit rng: random.Rng) -> List<Point> {
+  gap = [170.0 * rng.float(), F64(10).pow(2.0 - 8.0 * rng.float())][rng.below(2)]
+  middle = travel(point, 360.0 * rng.float(), gap)
+  size = min([0.1, 3.0, 40.0][rng.below(3)], 90.0 - middle.latitude.abs())
+  (east, north) = (size * (2.0 * rng.float() - 1.0), size * (2.0 * rng.float() - 1.0))
+  back = rng.float()
+  [
+    at(middle.longitude - back * east, middle.latitude - back * north),
+    at(middle.longitude + east, middle.latitude + north),
+    at(middle.longitude - north, middle.latitude + east),
+  ]
+}
+
+test "each reach is the one that a search finds, wherever an edge passes or has corners" (
+  seed: u64,
+) {
+  var rng = random.new(seed)
+  center = at(360.0 * rng.float() - 180.0, 179.0 * rng.float() - 89.5)
+  corners = triangle_passing(center.antipode(), edit rng)
+  edges = List.filled_by(3, at => search_offsets(center, corners[at], corners[(at + 1) % 3]))
+  added = corners[0].toward(corners[1], rng.float())
+  for ring in [corners, [corners[0], added] + corners[1..]] {
+    found = ring_reach(center, Ring(ring))
+    for which, reach in [found.farthest, found.north, found.east, found.south, found.west] {
+      expected = max(edges[0][which], max(edges[1][which], edges[2][which]))
+      expect expected - half_kilometer <= reach <= expected + 1e-5
+    }
+  }
+}
+
+test "an edge through the antipode reaches all the way around, whichever side its inside is on" {
+  (center, side) = (at(each(0.0, 33.3), each(0.0, 1e-13, -1e-13)), each(1.0, -1.0))
+  islet = box(center.longitude + 179.3, 0.0, center.longitude + 180.9, side)
+  expect reach_from(center, region_of([islet])) == Reach.uniform(180.0)
+  expect reach_from(at(0.0, side * -90.0), region_of([box(10.0, side * 80.0, 20.0, side * 90.0)]))
+    == Reach.uniform(180.0)
 }

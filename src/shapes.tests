@@ -73,3 +73,50 @@ pub fn with_holes(outer: [Point], holes: [List<Point>]) -> Region {
 }
 
 pub fn with_hole(outer: [Point], hole: [Point]) -> Region { with_holes(outer, [hole]) }
+
+// Returns how far a point is from a center, and how far that is north, east, south and west.
+pub fn offsets(center: Point, point: Point) -> [F64; 5] {
+  // The haversine loses its digits on the far side of the globe, so that's measured from behind.
+  behind = distance(at(center.longitude + 180.0, -center.latitude), point)
+  length = if behind < 90.0 { 180.0 - behind } else { distance(center, point) }
+  heading = bearing(center, point).to_radians()
+  (north, east) = (length * heading.cos(), length * heading.sin())
+  [length, north, east, -north, -east]
+}
+
+// Returns where a function is greatest between two fractions, by ever finer searches.
+fn zoom(from: F64, to: F64, height: fn(F64) -> F64) -> F64 {
+  var low = from, high = to
+  while high - low > 1e-12 {
+    tries = List.filled_by(7, sixth => low + (high - low) * F64(sixth) / 6.0)
+    best = tries.find_max_by(height) else panic("expected a try")
+    low = tries[max(best - 1, 0)]
+    high = tries[min(best + 1, 6)]
+  }
+
+  low
+}
+
+// Returns the greatest of each of those offsets along an edge. They turn fastest near its farthest
+// point, so the tries crowd toward that.
+pub fn search_offsets(center: Point, start: Point, end: Point) -> List<F64> {
+  farthest = zoom(0.0, 1.0, fraction => offsets(center, start.toward(end, fraction))[0])
+  var tries = List.filled_by(41, step => F64(step) / 40.0)
+  for halvings in 6..36 {
+    tries.append([farthest - F64(0.5).powi(halvings), farthest + F64(0.5).powi(halvings)])
+  }
+
+  tries = tries.filter(fraction => 0.0 <= fraction <= 1.0).sorted()
+  found = tries.map(fraction => offsets(center, start.toward(end, fraction)))
+  List.filled_by(5, which => {
+    var greatest = 0.0
+    for index, here in found {
+      (before, after) = (max(index - 1, 0), min(index + 1, found.size - 1))
+      if here[which] < max(found[before][which], found[after][which]) { continue }
+      peak = zoom(tries[before], tries[after], at => offsets(center, start.toward(end, at))[which])
+      greatest = max(greatest, offsets(center, start.toward(end, peak))[which])
+    }
+
+    greatest
+  })
+}
