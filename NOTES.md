@@ -50,7 +50,7 @@ Geometry:
 - Where a hole strays outside its ring and is let through, it doesn't stretch the latitudes or the reach.
 - Overlapping polygons aren't merged, so the overlap counts toward the centroid once for each.
 - A hole that shares an edge with its ring isn't looked for. It counts toward the centroid, but the bounds and the reach are the whole ring's.
-- The reach in a direction is how far the region extends that way on an azimuthal equidistant map about the centroid. It's measured at the corners, and at least every half degree along each edge. Where an edge passes within a degree or so of the centroid's antipode, that can leave a direction's reach thousands of kilometers short. Holes are only measured if the centroid's antipode is in one, and then their ring isn't. If the region holds the centroid's antipode, every reach is half the globe.
+- The reach in a direction is how far the region extends that way on an azimuthal equidistant map about the centroid. It's measured at the corners, at least every half degree along each edge, and all along an edge that's more than 120° away. So it's at most half a kilometer short before it's rounded. Holes are only measured if the centroid's antipode is in one, and then their ring isn't. If the region holds the centroid's antipode, or comes within a millimeter of it, every reach is half the globe.
 - A region that's balanced about the globe's center has no centroid, and is measured from the middle of its bounds.
 
 Choosing:

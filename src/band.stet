@@ -3,6 +3,7 @@
 // A place's height is the sine of that latitude. Inside a polygon it can only be greatest at the
 // new pole, and least at that pole's antipode, so any other limit is on an edge.
 import vectors { Vec3 }
+import ./parabola { turning_point }
 import ./polygon { Polygon }
 import ./ring { Ring }
 import ./sphere { Point, latitude_from_sine }
@@ -45,9 +46,8 @@ fn edge_heights(axis: Vec3<F64>, ring: Ring) -> Heights {
 
     // Along so short a piece, the height is within 5e-8 of a parabola. If that turns within the
     // piece, then that's where the edge does.
-    bulge = height_of(axis, start.toward(end, 0.5)) - (first + last) / 2.0
-    if (last - first).abs() < 4.0 * bulge.abs() {
-      heights.add(height_of(axis, start.toward(end, 0.5 + (last - first) / (8.0 * bulge))))
+    if turning_point(first, height_of(axis, start.toward(end, 0.5)), last) is some(fraction) {
+      heights.add(height_of(axis, start.toward(end, fraction)))
     }
   })
 

@@ -1,14 +1,26 @@
 // How far a region reaches from its centroid. With the centroid rotated to the pole, a point's
 // distance is its angle from the axis, and its direction is its angle around the axis, so the
 // antimeridian and the real poles are places like any other.
-import vectors { vec3 }
+import vectors { Vec3, vec3 }
 import extra/space
 import ./bounds { Bounds, polygon_lies_between }
 import ./kinds { is_at_pole, is_polar_region }
+import ./parabola { turning_point }
 import ./polygon { Polygon }
 import ./region { Region, centroid_of_mass, total_mass }
 import ./ring { Ring }
 import ./sphere { Point, rotation_to_pole }
+
+// Within this many degrees of the center, the ends of an edge's short pieces come within half a
+// kilometer of its reach. Beyond it, directions swing ever faster toward the antipode.
+const far_side = 120.0
+
+// A piece that's this many times its length from the antipode is nearly a parabola on the map.
+const least_clearance = 32.0
+
+// A place that's this close to the antipode, about a millimeter, is at it. On which side the two
+// miss each other would depend on the centroid's rounding errors.
+const antipode_radius = 1e-8
 
 // These are degrees of arc. A direction's reach is the largest component that way of any point's
 // distance, as you'd read it off an azimuthal equidistant map.
@@ -17,6 +29,8 @@ pub data Reach { farthest: F64, north: F64, east: F64, south: F64, west: F64 }
 fn Reach.uniform(distance: F64) -> Reach {
   Reach { farthest: distance, north: distance, east: distance, south: distance, west: distance }
 }
+
+fn Reach.parts(self) -> [F64; 5] { [@farthest, @north, @east, @south, @west] }
 
 fn Reach.union(self, other: Reach) -> Reach {
   Reach {
@@ -128,18 +142,51 @@ fn polygon_reach(center: Point, polygon: Polygon) -> Reach {
 pub fn ring_reach(center: Point, ring: Ring) -> Reach {
   rotation = rotation_to_pole(center)
   var reach = Reach.uniform(0.0)
-  ring.for_each_edge_piece((point, _) => {
-    rotated = rotation.rotate(point.to_vector())
-    distance = space.angle_between(rotated, vec3(0.0, 0.0, 1.0)).to_degrees()
-    offset = rotated.xy().normalize_or_zero() * distance
-    reach = reach.union(Reach {
-      farthest: distance,
-      north: -offset.x,
-      east: offset.y,
-      south: offset.x,
-      west: -offset.y,
-    })
+  ring.for_each_edge_piece((start, end) => {
+    first = sight(rotation, start)
+    reach = reach.union(first.reach)
+    if first.reach.farthest <= far_side { return }
+    last = sight(rotation, end)
+    if last.reach.farthest > far_side { reach = reach.union(reach_between(rotation, first, last)) }
   })
+
+  reach
+}
+
+// A place, where it's rotated to, and how far it is from the center.
+data Sighting { point: Point, rotated: Vec3<F64>, reach: Reach }
+
+fn sight(rotation: space.Quat<F64>, point: Point) -> Sighting {
+  rotated = rotation.rotate(point.to_vector())
+  distance = space.angle_between(rotated, vec3(0.0, 0.0, 1.0)).to_degrees()
+  offset = rotated.xy().normalize_or_zero() * distance
+  reach = if distance > 180.0 - antipode_radius {
+    Reach.uniform(180.0)
+  } else {
+    Reach { farthest: distance, north: -offset.x, east: offset.y, south: offset.x, west: -offset.y }
+  }
+
+  Sighting { point, rotated, reach }
+}
+
+// Returns the reach of a piece of an edge, apart from its ends. It's halved about 30 times at most.
+fn reach_between(rotation: space.Quat<F64>, first: Sighting, last: Sighting) -> Reach {
+  middle = sight(rotation, first.point.toward(last.point, 0.5))
+  var reach = middle.reach
+  if reach.farthest == 180.0 { return reach }
+
+  length = (last.rotated - first.rotated).length().to_degrees()
+  if length * least_clearance > 180.0 - reach.farthest {
+    return reach
+      .union(reach_between(rotation, first, middle))
+      .union(reach_between(rotation, middle, last))
+  }
+
+  (before, halfway, after) = (first.reach.parts(), middle.reach.parts(), last.reach.parts())
+  for part in 0..5 {
+    fraction = turning_point(before[part], halfway[part], after[part]) else continue
+    reach = reach.union(sight(rotation, first.point.toward(last.point, fraction)).reach)
+  }
 
   reach
 }

@@ -244,7 +244,7 @@ test "nor is the cut in a hole that's a belt, apart from any steps in its coasts
 // Half a kilometer, in degrees. Rounding to whole kilometers can add as much again.
 const half_kilometer = 0.5 / 111.195
 
-// Returns a triangle with an edge that passes by a point, at up to 170° or as little as 10 cm away.
+// Returns a triangle with an edge that passes by a point, at up to 170° or a few centimeters away.
 fn triangle_passing(point: Point, edit rng: random.Rng) -> List<Point> {
   gap = [170.0 * rng.float(), F64(10).pow(2.0 - 8.0 * rng.float())][rng.below(2)]
   middle = travel(point, 360.0 * rng.float(), gap)
@@ -265,12 +265,14 @@ test "each reach is the one that a search finds, wherever an edge passes or has 
   center = at(360.0 * rng.float() - 180.0, 179.0 * rng.float() - 89.5)
   corners = triangle_passing(center.antipode(), edit rng)
   edges = List.filled_by(3, at => search_offsets(center, corners[at], corners[(at + 1) % 3]))
+  searched = List.filled_by(5, which => max(edges[0][which], max(edges[1][which], edges[2][which])))
+
+  // An edge that comes within a millimeter of the antipode is taken to run through it.
+  expected = if searched[0] > 180.0 - 1e-8 { List.filled(5, 180.0) } else { searched }
   added = corners[0].toward(corners[1], rng.float())
   for ring in [corners, [corners[0], added] + corners[1..]] {
-    found = ring_reach(center, Ring(ring))
-    for which, reach in [found.farthest, found.north, found.east, found.south, found.west] {
-      expected = max(edges[0][which], max(edges[1][which], edges[2][which]))
-      expect expected - half_kilometer <= reach <= expected + 1e-5
+    for which, reach in ring_reach(center, Ring(ring)).parts() {
+      expect expected[which] - half_kilometer <= reach <= expected[which] + 1e-5
     }
   }
 }

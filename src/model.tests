@@ -2,7 +2,7 @@
 // and NOTES.md, with a closed formula or a search for each step, and shares no code with the
 // program. Keep it that way, or one slip would change both.
 import math { pi }
-import ./shapes { at, bearing, distance }
+import ./shapes { at, distance, offsets, search_offsets }
 import ./sphere { Point }
 
 // Its width and height are whole degrees, so that the program measures the same points of its sides
@@ -33,21 +33,15 @@ fn Rectangle.area(self) -> F64 {
 
 pub fn Island.area(self) -> F64 { @outer.area() - @holes.sum(hole => hole.area()) }
 
-// Returns a point at every half degree along the sides.
-fn Rectangle.outline(self) -> List<Point> {
-  var points = List<Point>()
-  for step in 0..=360 {
-    along = F64(step) / 2.0
-    if @west + along < @east + 0.25 {
-      points.append([at(@west + along, @south), at(@west + along, @north)])
-    }
-
-    if @south + along <= @north {
-      points.append([at(@west, @south + along), at(@east, @south + along)])
-    }
-  }
-
-  points
+// Returns each side as a point at every half degree.
+fn Rectangle.sides(self) -> List<List<Point>> {
+  steps = List.filled_by(361, step => F64(step) / 2.0)
+  (across, up) = (
+    steps.filter(step => @west + step < @east + 0.25),
+    steps.filter(step => @south + step <= @north),
+  )
+  [@south, @north].map(side => across.map(step => at(@west + step, side)))
+    + [@west, @east].map(side => up.map(step => at(side, @south + step)))
 }
 
 fn centroid_of(islands: [Island]) -> Point {
@@ -92,10 +86,17 @@ fn reaches_of(islands: [Island], center: Point) -> List<F64> {
     }
 
     holes = if island.outer.has(antipode) { island.holes[..] } else { [] }
-    for point in ([island.outer] + holes).flat_map(rectangle => rectangle.outline()) {
-      (length, heading) = (distance(center, point), bearing(center, point).to_radians())
-      for index, share in [1.0, heading.cos(), heading.sin(), -heading.cos(), -heading.sin()] {
-        reaches[index] = max(reaches[index], length * share)
+    for side in ([island.outer] + holes).flat_map(rectangle => rectangle.sides()) {
+      // Where a side is more than 120° away, all of it is measured.
+      var found = side.map(point => offsets(center, point))
+      for stretch in side.split_where(point => distance(center, point) <= 120.0) {
+        if stretch.size > 1 {
+          found.push(search_offsets(center, stretch[0], stretch[stretch.size - 1]))
+        }
+      }
+
+      for lengths in found {
+        for index in 0..5 { reaches[index] = max(reaches[index], lengths[index]) }
       }
     }
   }

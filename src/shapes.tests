@@ -75,7 +75,7 @@ pub fn with_holes(outer: [Point], holes: [List<Point>]) -> Region {
 pub fn with_hole(outer: [Point], hole: [Point]) -> Region { with_holes(outer, [hole]) }
 
 // Returns how far a point is from a center, and how far that is north, east, south and west.
-pub fn offsets(center: Point, point: Point) -> [F64; 5] {
+pub fn offsets(center: Point, point: Point) -> List<F64> {
   // The haversine loses its digits on the far side of the globe, so that's measured from behind.
   behind = distance(at(center.longitude + 180.0, -center.latitude), point)
   length = if behind < 90.0 { 180.0 - behind } else { distance(center, point) }
