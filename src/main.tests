@@ -1271,3 +1271,69 @@ test "a band that nearly circles the globe reaches as far as its ends" with scen
     expect run_command("", input: input) == CommandResult { stdout }
   })
 }
+
+test "an island with a small loop is kept if it covers the least area" with scenarios {
+  input = multipolygon_json([
+    "[[[0,40],[10,40],[10,50],[0,50],[0,40]]]",
+    "[[[50,0],[51,0],[51,1],[50,1],[50,-0.09],[49.91,-0.09],[49.91,0],[50,0]]]",
+  ])
+
+  stdout = """
+    Recommended: conic (Albers equal-area conic)
+    Center: 44.497°N 5.8005°E
+    Standard parallels: 8.2583°N and 41.6517°N
+    Parameters: +proj=aea +lat_0=44.497 +lon_0=5.8005 +lat_1=8.2583 +lat_2=41.6517 +datum=WGS84 +units=m
+
+    Scores:
+      conic       100
+      azimuthal    66
+      cylindrical  60
+
+    Region:
+      Centroid: 44.497°N 5.8005°E
+      Latitudes: 0.09°S to 50°N
+      Longitudes: 0° eastward to 51°E
+      Reach: 6652 km
+      By direction: 627 km north, 5460 km east, 3867 km south, 494 km west
+      Left out: none
+
+    """
+
+  with_tool(() => {
+    expect run_command("--min-area 12300", input: input) == CommandResult { stdout }
+  })
+}
+
+test "so are islands with a stray or a repeated hole, but not a smaller sound one" with scenarios {
+  lake = "[[20.1,0.1],[20.19,0.1],[20.19,0.19],[20.1,0.19],[20.1,0.1]]"
+  input = multipolygon_json([
+    "[[[0,40],[10,40],[10,50],[0,50],[0,40]]]",
+    "[[[0,0],[1,0],[1,1],[0,1],[0,0]],[[0.95,0.4],[1.04,0.4],[1.04,0.6],[0.95,0.6],[0.95,0.4]]]",
+    "[[[20,0],[21,0],[21,1],[20,1],[20,0]],{lake},{lake}]",
+    "[[[30,0],[31,0],[31,0.98],[30,0.98],[30,0]]]",
+  ])
+
+  stdout = """
+    Recommended: cylindrical (transverse cylindrical equal-area)
+    Center: 43.8163°N 5.2052°E
+    Parameters: +proj=tcea +lat_0=43.8163 +lon_0=5.2052 +datum=WGS84 +units=m
+
+    Scores:
+      cylindrical 100
+      conic        69
+      azimuthal    60
+
+    Region:
+      Centroid: 43.8163°N 5.2052°E
+      Latitudes: 0° to 50°N
+      Longitudes: 0° eastward to 21°E
+      Reach: 5118 km
+      By direction: 700 km north, 1936 km east, 4863 km south, 639 km west
+      Left out: 1 of 4 polygons, 1.33% of the area
+
+    """
+
+  with_tool(() => {
+    expect run_command("--min-area 12200", input: input) == CommandResult { stdout }
+  })
+}
