@@ -1,4 +1,5 @@
 import ./outline { Refusal }
+import ./region { Region }
 import ./shapes { AnyLongitude, as_written, at, box, region_of, with_hole, with_holes }
 
 // Rings that follow the lines of a grid, so that their areas can be added up a square at a time.
@@ -26,8 +27,9 @@ fn Grid.for_each_square(self, visit: fn(Int, Int, F64)) {
   }
 }
 
-// Returns the area that's plainly inside the polygon, and the area that's neither in nor out.
-fn Grid.sound_and_tangled(self) -> (F64, F64) {
+// Returns the area that's plainly inside the polygon, the area that's neither in nor out, and the
+// part of that which is no ground, since it's just in several holes.
+fn Grid.areas(self) -> (F64, F64, F64) {
   // A ring runs in the direction that most of its area does.
   directions = @rings.map(ring => {
     var area = 0.0
@@ -35,7 +37,7 @@ fn Grid.sound_and_tangled(self) -> (F64, F64) {
     if area < 0.0 { -1 } else { 1 }
   })
 
-  var sound = 0.0, tangled = 0.0
+  var sound = 0.0, tangled = 0.0, in_holes = 0.0
   @for_each_square((column, row, size) => {
     depths = List.filled_by(@rings.size, at => directions[at] * winding(@rings[at], column, row))
     match (depths[0], depths[1..].sum()) {
@@ -43,9 +45,11 @@ fn Grid.sound_and_tangled(self) -> (F64, F64) {
       (0, 0) | (1, 1) => {}
       else => tangled += size
     }
+
+    if depths[0] == 1 and depths[1..].sum() > 1 { in_holes += size }
   })
 
-  (sound, tangled)
+  (sound, tangled, in_holes)
 }
 
 // Leaning moves each parallel east by its own amount, which changes no area.
@@ -89,7 +93,7 @@ fn random_grid(lines: Int, rings: [List<(Int, Int)>], edit rng: random.Rng) -> G
 }
 
 fn Grid.expect_verdict(self, lean: F64) {
-  (sound, tangled) = @sound_and_tangled()
+  (sound, tangled, in_holes) = @areas()
   rings = @corners(lean)
   (outer, holes) = (rings[0], rings[1..])
 
@@ -102,6 +106,18 @@ fn Grid.expect_verdict(self, lean: F64) {
   } else if tangled <= 0.01 * sound and sound > 1.1 * least_area {
     expect with_holes(outer, holes) succeeds
   }
+
+  // If it's let through, --min-area judges it by all that may be ground.
+  region = with_holes(outer, holes) catch _ { return }
+  expect_ground(region, sound + tangled - in_holes)
+}
+
+// It isn't smaller than this area on the unit sphere, but is once that's beyond any rounding.
+fn expect_ground(region: Region, area: F64) {
+  polygon = region.polygons[0]
+  length = polygon.outer.perimeter() + polygon.holes.sum(hole => hole.perimeter())
+  expect not polygon.is_smaller_than(sphere.square_kilometers(area))
+  expect polygon.is_smaller_than(sphere.square_kilometers(area + 2e-11 * length))
 }
 
 fn expect_verdicts_on_rings(seed: u64) {
@@ -150,7 +166,7 @@ test "the same limits hold for loops that are too many to measure one by one" (
     if share > 0.05 {
       expect region_of([ring]) fails Refusal { problem: :tangled, .. }
     } else {
-      expect region_of([ring]) succeeds
+      expect_ground(region_of([ring]), (1.0 + share) * 60.0.to_radians() * 40.0.to_radians().sin())
     }
   }
 }
@@ -191,4 +207,12 @@ test "a cap that's centimeters across is accepted, wherever its ring begins" (st
       expect region_of([ring.reversed(), ring]) succeeds
     }
   }
+}
+
+test "a hole that's too small for any random point to find is only taken out once" {
+  (side, copies) = (each(0.1, 0.001), each(2, 1000))
+  holes = List.filled(copies, box(3.0, 0.0, 3.0 + side, side))
+  region = with_holes(box(0.0, -10.0, 10.0, 10.0), holes)
+  lake = side.to_radians() * side.to_radians().sin()
+  expect_ground(region, 10.0.to_radians() * 2.0 * 10.0.to_radians().sin() - lake)
 }
