@@ -1,8 +1,7 @@
 # Notes
 
 ## Open questions about the spec
-- Should `--min-area` excuse an islet that's unfit? Today one that has too few points, has no area or is tangled still has the input refused, however small it is, since rules 3 and 8 say so.
-- What's the area of a polygon whose small tangles are let through? Today it's the area that counts toward the centroid, so a backward loop or the stray part of a hole is subtracted. That can be up to about 5% less than the ground that the polygon covers.
+None.
 
 ## Rules that must always hold
 1. My list of candidates has each of the three families exactly once, in order of score, with the recommended one first.
@@ -15,7 +14,7 @@
 8. A polygon whose tangled parts have more than 5% of the area of the rest is refused by name, wherever they lie and however narrow they are. Loops of up to 1% are let through, and a sound polygon is never refused as tangled.
 9. No place in my region has a scale outside the range that's printed for a map, and both ends of that range occur there, each to within 0.0001.
 10. I'm never given a conformal map that can't show all of my region.
-11. With `--min-area N`, a polygon of N square kilometers or more is never left out.
+11. With `--min-area N`, a polygon that covers N square kilometers or more is never left out, even if it has a flaw that's let through.
 12. A polygon that's left out never sways the center, the scores or a range.
 
 With `--min-area`, "my region" is the polygons that are left. Rules 3, 7 and 8 still cover every polygon in the input.
@@ -32,9 +31,10 @@ Reading:
 - A polygon is refused if it crosses itself or has a hole outside it. A place is tangled if the ring winds around it backward or more than once, or if the holes do, or if it's in a hole but not in the ring. Areas are measured on the globe, and the limit is about 2.5% of the rest. But a hole whose middle is beyond its ring's longitudes or latitudes is refused however small it is.
 
 Leaving out islets:
+- A place may be ground unless no ring winds around it, or the outer ring does so once and it's in one hole or more.
 - A polygon is kept if it's so near `--min-area` that rounding could account for the difference, which is less than a strip a tenth of a millimeter wide along its rings.
 - Polygons that touch or overlap are still judged one by one, and an overlap counts once for each in the share that's left out.
-- That share can be printed as 0.00% or 100.00%, although some polygons are left out and some are left.
+- That share goes by the areas that count toward the centroid, where a backward loop or a stray or repeated hole is subtracted. It can be printed as 0.00% or 100.00%, although some polygons are left out and some are left.
 - N may have an exponent, as in `1e3`.
 
 Geometry:

@@ -2,7 +2,7 @@
 import ./outline { Outline, Refusal, is_degenerate }
 import ./ring { Crossing, Mass, Ring, is_clearly_larger, passes_latitudes }
 import ./sphere { Point, Pole, square_kilometers }
-import ./tangle { is_tangled }
+import ./tangle { Tangles }
 
 // A polygon that's thinner than this on average, in radians, is a line with rounding errors. It's
 // about a tenth of a millimeter.
@@ -12,6 +12,7 @@ pub type Polygon {
   pub readonly name: Text,
   pub readonly outer: Ring,
   pub readonly holes: List<Ring>,
+  tangles: Tangles = :none_found,
 }
 
 // The polygon has the outline's name, its outer ring and each of its holes.
@@ -41,7 +42,8 @@ pub fn Polygon.new(outline: Outline) -> Polygon {
 
   orient_belt(edit polygon.outer, edit polygon.holes)
   least_area = least_width * polygon.outer.perimeter()
-  if polygon.has_distant_hole() or is_tangled(polygon.outer, polygon.holes, least_area) {
+  polygon.tangles = tangle.find(polygon.outer, polygon.holes, least_area)
+  if polygon.tangles == :too_large or polygon.has_distant_hole() {
     fail Refusal { name: outline.name, problem: :tangled }
   }
 
@@ -80,16 +82,19 @@ pub fn Polygon.mass(self) -> Mass {
   total
 }
 
-// The limit is in square kilometers. A polygon that has just that area may be measured a hair short
-// of it, so it has to fall short by more than a line along its rings.
+// Compares the ground that it may cover with a limit in square kilometers. Its mass won't do, since
+// that counts a tangle as negative or double. A polygon that has just that area may be measured a
+// hair short of it, so it has to fall short by more than a line along its rings.
 pub fn Polygon.is_smaller_than(self, limit: F64) -> Bool {
-  // One that's measured at the limit or over it is never smaller.
-  claim if square_kilometers(less_holes(@outer.mass, @holes).area) >= limit { not result }
+  // One that seems sound, and is measured at the limit or over it, is never smaller.
+  claim if @tangles == :none_found
+      and square_kilometers(less_holes(@outer.mass, @holes).area) >= limit {
+    not result
+  }
 
-  area = @mass().area
-  if square_kilometers(area) >= limit { return false }
+  if @tangles == :none_found and square_kilometers(@mass().area) >= limit { return false }
   length = @outer.perimeter() + @holes.sum(hole => hole.perimeter())
-  square_kilometers(area + least_width * length) < limit
+  not tangle.may_cover(@outer, @holes, limit / square_kilometers(1.0) - least_width * length)
 }
 
 // Returns true if the pole is inside its ring, and no hole takes it out.

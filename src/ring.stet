@@ -135,7 +135,7 @@ pub fn Ring.longitudes(self) -> List<Span> {
   // A meridian that meets no edge may still be inside, from one pole to the other.
   if @latitudes() != (-90.0, 90.0) { return spans }
   spans + longitudes.gaps(spans).filter(gap => {
-    @crossings(gap.at(0.5)).sum(found => if found.latitude < 0.0 { found.step } else { 0.0 }) > 0.0
+    @crossings(gap.at(0.5)).sum(found => if found.latitude < 0.0 { found.step } else { 0.0 }) != 0.0
   })
 }
 

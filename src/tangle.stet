@@ -1,5 +1,6 @@
-// Whether a polygon is tangled. A twisted ring or a stray hole has parts whose area counts as
-// negative or double, which can put the centroid anywhere.
+// Whether a polygon is tangled, and how much ground it may cover if it is. A twisted ring or a
+// stray hole has parts whose area counts as negative or double, which can put the centroid
+// anywhere.
 //
 // The map is cut into cells, along the polygon's edges and the meridians of its corners, until no
 // edge runs through a cell. Then it's all of one kind, and its area is added up, so a part can't be
@@ -17,18 +18,63 @@ const most_tangled_share = 0.025
 // unlucky ones to misjudge a polygon.
 const least_samples = 125.0
 
+// A sound polygon's edges are only cut into a few pieces each. Where they cross so often that there
+// are more than this many times as many, and some to spare, its ground isn't measured any closer.
+const most_pieces_per_edge = 10
+const spare_pieces = 1_000_000
+
+pub type Tangles = none_found | slight | too_large
+
 // In a polygon with less than the least area, what seems tangled may be all rounding error.
-pub fn is_tangled(outer: Ring, holes: [Ring], least_area: F64) -> Bool {
+pub fn find(outer: Ring, holes: [Ring], least_area: F64) -> Tangles {
+  // The sound part is within the ring's bounds, so a scribble needn't be measured to its end.
+  enough = most_tangled_share * max(most_enclosed(outer), least_area)
+  areas = measure(whole_map(outer, holes), enough)
+  if areas.tangled > most_tangled_share * max(areas.sound, least_area) { return :too_large }
+  if areas.tangled > least_area { :slight } else { :none_found }
+}
+
+// Returns false only if all that may be ground has less than this area on the unit sphere. Nothing
+// is left to chance here: a cell that hasn't been cut to its end may be all ground.
+pub fn may_cover(outer: Ring, holes: [Ring], area: F64) -> Bool {
+  if most_enclosed(outer) + holes.sum(most_enclosed) < area { return false }
+
+  world = whole_map(outer, holes)
+  most_pieces = most_pieces_per_edge * world.edges.size + spare_pieces
+  var open: List<(Cell, F64)> = [(world, world.area())], ground = 0.0, rng = random.new(1)
+  loop {
+    unknown = open.sum(((_, size)) => size)
+    if ground + unknown < area { return false }
+    if ground >= area or open.sum(((cell, _)) => cell.edges.size) > most_pieces { return true }
+
+    // The larger cells are cut first, since they usually settle it.
+    least_size = unknown / F64(open.size) / 2.0
+    for (cell, size) in take replace(edit open, []) {
+      if cell.edges.is_empty() {
+        if cell.depth.may_be_ground() { ground += size }
+      } else if size < least_size {
+        open.push((cell, size))
+      } else {
+        (first, second) = cell.cut(edit rng)
+        sizes = (first.area(), second.area())
+        open.push((first, sizes.0))
+        open.push((second, sizes.1))
+      }
+    }
+  }
+}
+
+// Returns the area of its bounds on a flat map, which is never less than their area on the globe.
+fn most_enclosed(ring: Ring) -> F64 {
+  (south, north) = ring.latitudes()
+  ring.longitudes().sum(span => span.width()).to_radians() * (north - south).to_radians()
+}
+
+fn whole_map(outer: Ring, holes: [Ring]) -> Cell {
   var world = Cell { floor: parallel(-90.0), roof: parallel(90.0) }
   world.add_ring(outer, is_hole: false)
   for hole in holes { world.add_ring(hole, is_hole: true) }
-
-  // The sound part is within the ring's bounds, so a scribble needn't be measured to its end.
-  (south, north) = outer.latitudes()
-  width = outer.longitudes().sum(span => span.width())
-  most_sound = width.to_radians() * (north - south).to_radians()
-  areas = measure(world, enough: most_tangled_share * max(most_sound, least_area))
-  areas.tangled > most_tangled_share * max(areas.sound, least_area)
+  world
 }
 
 // These are on the unit sphere.
@@ -62,6 +108,12 @@ data Depth { outer: Int = 0, holes: Int = 0 }
 fn Depth.cross(edit self, edge: Edge) {
   step = if edge.start.longitude < edge.end.longitude { 1 } else { -1 }
   if edge.is_hole { @holes += step } else { @outer += step }
+}
+
+// Only a place that's outside every ring, or is plainly in the outer one and in a hole, surely
+// isn't.
+fn Depth.may_be_ground(self) -> Bool {
+  not (@outer == 0 and @holes == 0) and not (@outer == 1 and @holes >= 1)
 }
 
 fn Areas.add(edit self, depth: Depth, area: F64) {
@@ -243,9 +295,22 @@ fn Cell.point_at(self, across: F64, up: F64) -> (Point, F64) {
   (point, width.to_radians() * height.to_radians() * point.latitude.to_radians().cos())
 }
 
-// This is two-point Gaussian quadrature each way. Even from pole to pole, it's only 3% off.
+// The area is the width times the difference between the mean sines of the roof's and the floor's
+// latitudes. It's arranged to keep its digits in a tiny cell, even at a pole.
 fn Cell.area(self) -> F64 {
-  offset = 0.5 / F64(3).sqrt()
-  fractions = [0.5 - offset, 0.5 + offset]
-  fractions.sum(across => fractions.sum(up => @point_at(across, up).1)) / 4.0
+  (south, north) = (@floor.middle_radians(), @roof.middle_radians())
+  (south_sag, north_sag) = (@floor.sag(), @roof.sag())
+  between_middles = 2.0 * ((north + south) / 2.0).cos() * ((north - south) / 2.0).sin()
+  height = between_middles * (1.0 - north_sag) + south.sin() * (south_sag - north_sag)
+  (@floor.east() - @floor.west()).to_radians() * height
+}
+
+fn Edge.middle_radians(self) -> F64 { (@start.latitude + @end.latitude).to_radians() / 2.0 }
+
+// Returns the share by which the mean sine of its latitude falls short of the sine at its middle.
+fn Edge.sag(self) -> F64 {
+  half = (@end.latitude - @start.latitude).to_radians() / 2.0
+  if half.abs() > 0.01 { return 1.0 - half.sin() / half }
+  square = half * half
+  square / 6.0 * (1.0 - square / 20.0 * (1.0 - square / 42.0))
 }
