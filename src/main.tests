@@ -234,8 +234,7 @@ fn expect_as_modeled(islands: [Island], edit rng: random.Rng, min_area: F64? = n
   input = islands_json(islands, edit rng)
   for (keep, compare) in [(Keep.area, false), (Keep.area, true), (Keep.shape, true)] {
     if expected_advice(islands, keep == :shape, compare, min_area) is some(expected) {
-      printed = advise(input, keep, compare, min_area).report
-      expect printed.replace("+lon_0=-180", "+lon_0=180") == expected
+      expect advise(input, keep, compare, min_area).report == expected
     } else if min_area is some(limit) and islands.all(island => island.area() < limit) {
       expect advise(input, keep, compare, min_area) fails Refusal { problem: :all_left_out, .. }
     } else {
@@ -1336,4 +1335,10 @@ test "so are islands with a stray or a repeated hole, but not a smaller sound on
   with_tool(() => {
     expect run_command("--min-area 12200", input: input) == CommandResult { stdout }
   })
+}
+
+test "a map that's centered on the antimeridian gets one string, however its region is written" {
+  (west, east) = each((170.0, 190.0), (-190.0, -170.0), (170.0, -170.0), (-170.0, 170.0))
+  ring: List<Point> = [at(west, 60.0), at(east, 60.0), at(east, 70.0), at(west, 70.0)]
+  expect report_for(multipolygon([ring])).contains("+proj=laea +lat_0=64.8001 +lon_0=180 ")
 }

@@ -216,7 +216,7 @@ fn Chart.parameters(self) -> Text {
   var text = "+proj={@name}"
   if @name is not "cea" | "merc" { text.add(" +lat_0={number(@center.latitude)}") }
 
-  // Either sign will do for the antimeridian, so the test leaves it out.
+  // The antimeridian is always written as 180.
   text.add(" +lon_0={number(@center.longitude)}".replace("=-180", "=180"))
   if @name is "aea" | "lcc" { text.add(" +lat_1={number(@low)} +lat_2={number(@high)}") }
   if @name is "cea" | "stere" | "merc" | "tmerc" { text.add(" +k_0={number(@k_0)}") }
