@@ -61,6 +61,7 @@ Choosing:
 - A transverse cylinder is only considered if the whole region is within 90° of longitude of its centroid.
 - Scores are rounded down. Ties go to azimuthal, then conic, then cylindrical.
 - The center is the centroid. But if the meridian opposite it is among the region's longitudes, a conic or a normal cylinder is centered on the middle of the region's bounds.
+- A map that's centered on the antimeridian has `+lon_0=180`, and never -180.
 - The standard parallels are a sixth of the way in from the region's southern and northern edges.
 - An equal-area normal cylinder's `+k_0` is the mean cosine of the region's band of latitudes.
 

@@ -190,7 +190,9 @@ fn centered(extent: Extent, projection: Projection) -> Offer {
 }
 
 pub fn Offer.parameters(self) -> Text {
-  longitude = "+lon_0={plain(rounded(@center.longitude))}"
+  // Rounding errors would otherwise choose the antimeridian's sign.
+  meridian = rounded(@center.longitude)
+  longitude = "+lon_0={plain(if meridian == -180 { meridian.abs() } else { meridian })}"
   origin = "+lat_0={plain(rounded(@center.latitude))} {longitude}"
   specific = match @projection {
     :lambert_azimuthal => "+proj=laea {origin}"
