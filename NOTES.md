@@ -1,7 +1,7 @@
 # Notes
 
 ## Open questions about the spec
-None.
+- Should an edge along a pole get a note when it's written more than 180° long? Today it gets none unless its ring touches both poles, since it's just the pole and a point in its middle would change nothing.
 
 ## Rules that must always hold
 1. My list of candidates has each of the three families exactly once, in order of score, with the recommended one first.
@@ -16,6 +16,8 @@ None.
 10. I'm never given a conformal map that can't show all of my region.
 11. With `--min-area N`, a polygon that covers N square kilometers or more is never left out, even if it has a flaw that's let through.
 12. A polygon that's left out never sways the center, the scores or a range.
+13. My region gets the same report however I write its longitudes across the antimeridian, within the limits that README.md gives.
+14. Each reach is right to within a kilometer, and adding a corner along an edge never moves one by more than that.
 
 With `--min-area`, "my region" is the polygons that are left. Rules 3, 7 and 8 still cover every polygon in the input.
 
@@ -43,7 +45,6 @@ Geometry:
 - An edge that spans exactly 180° of longitude goes the way that it's written.
 - There's at most one note, about the shortened edge that spans the most as it was taken, or the first of those within a billionth of a degree of each other. Holes' edges and closing edges count. It gives the longitudes as they were read, so 350 stays 350, and 180.00000000000006 is 180. A refused input gets no note.
 - README.md's rule for an edge from -180 to 180 goes for any edge that spans exactly 360°, such as one from 0 to 360. A run along its meridian is measured from where the ring joins that meridian, whatever it does on the way.
-- A ring that touches both poles can't be settled by an edge along one of them, so its edges there go the short way like any other.
 - Unless it has an edge along the only pole that it touches, a ring around the globe encloses its smaller side, or the northern one if they tie. So a ring along the equator encloses the north, in either direction, and the south has to be written as a box. With a hole that also goes around, it encloses the belt between the two.
 - A ring that runs along a meridian to a pole and back, as a box around a polar cap does, has no edge there. So a hole can take the pole out of it, whether that hole is written the same way or goes around the pole.
 - Where the two sides of a box around the world meet, they're no edge, whether that box is a ring or a hole.
