@@ -68,6 +68,7 @@ pub fn Ring.new(points: [Point]) -> Ring {
   if is_clearly_larger(northern.mass.area, tau) { enclose(path, :south) } else { northern }
 }
 
+// Returns false if it follows the other pole, and never touches this one.
 pub fn Ring.can_enclose(self, pole: Pole) -> Bool {
   (only_pole_followed(@path[1..]) else pole) == pole
 }

@@ -1,11 +1,11 @@
-// Whether a polygon is tangled, and how much ground it may cover if it is. A twisted ring or a
-// stray hole has parts whose area counts as negative or double, which can put the centroid
-// anywhere.
+// Whether a polygon is tangled, and how much ground it may cover. A twisted ring or a stray hole
+// has parts whose area counts as negative or double, which can put the centroid anywhere.
 //
 // The map is cut into cells, along the polygon's edges and the meridians of its corners, until no
 // edge runs through a cell. Then it's all of one kind, and its area is added up, so a part can't be
-// too narrow to be found. But a million edges can cross far too often to follow them all. So a cell
-// that's tiny beside the area found so far isn't cut again, and is judged by one random point.
+// too narrow to be found. But a million edges can cross far too often to follow them all. So in
+// looking for tangles, a cell that's tiny beside the area found so far isn't cut again, and is
+// judged by one random point.
 import random
 import ./ring { Ring }
 import ./sphere { Point, wrap_longitude }
@@ -110,8 +110,7 @@ fn Depth.cross(edit self, edge: Edge) {
   if edge.is_hole { @holes += step } else { @outer += step }
 }
 
-// Only a place that's outside every ring, or is plainly in the outer one and in a hole, surely
-// isn't.
+// A place surely isn't ground if it's outside every ring, or plainly in a hole of the outer one.
 fn Depth.may_be_ground(self) -> Bool {
   not (@outer == 0 and @holes == 0) and not (@outer == 1 and @holes >= 1)
 }
