@@ -1342,3 +1342,218 @@ test "a map that's centered on the antimeridian gets one string, however its reg
   ring: List<Point> = [at(west, 60.0), at(east, 60.0), at(east, 70.0), at(west, 70.0)]
   expect report_for(multipolygon([ring])).contains("+proj=laea +lat_0=64.8001 +lon_0=180 ")
 }
+
+test "a closed ring that goes back and forth between two points is refused by name" with scenarios {
+  input = `{"type":"Feature","properties":{"name":"Fiji"},"geometry":{"type":"MultiPolygon",`
+    + `"coordinates":[[[[177,-18],[179,-18],[179,-16],[177,-16],[177,-18]]],`
+    + `[[[178,-19],[179,-19],[178,-19],[178,-19]]]]}}`
+  stderr = `choose-projection: polygon 2 of "Fiji" (feature 1) has a ring with fewer than three `
+    + "distinct points\n"
+  with_tool(() => {
+    expect run_command("", input: input) == CommandResult { exit_code: 1, stderr }
+  })
+}
+
+test "a bow tie is refused, although it's far smaller than the least area" with scenarios {
+  input = multipolygon_json([
+    "[[[0,40],[10,40],[10,50],[0,50],[0,40]]]",
+    "[[[20,40],[20.001,40],[20,40.001],[20.001,40.001],[20,40]]]",
+  ])
+
+  stderr = "choose-projection: polygon 2 of the input crosses itself, or has a hole that isn't "
+    + "inside it\n"
+  with_tool(() => {
+    expect run_command("--min-area 100", input: input) == CommandResult { exit_code: 1, stderr }
+  })
+}
+
+test "a GeometryCollection is one region, and a short reach is in meters" with scenarios {
+  input = `{"type":"GeometryCollection","geometries":[`
+    + `{"type":"Polygon","coordinates":[[[4,52],[4.02,52],[4.02,52.01],[4,52.01],[4,52]]]},`
+    + `{"type":"MultiPolygon","coordinates":[[[[4.03,52.002],[4.06,52.002],[4.06,52.006],`
+    + `[4.03,52.006],[4.03,52.002]]]]}]}`
+  stdout = """
+    Recommended: conic (Albers equal-area conic)
+    Center: 52.0046°N 4.0231°E
+    Standard parallels: 52.0017°N and 52.0083°N
+    Parameters: +proj=aea +lat_0=52.0046 +lon_0=4.0231 +lat_1=52.0017 +lat_2=52.0083 +datum=WGS84 +units=m
+
+    Scores:
+      conic       100
+      azimuthal    35
+      cylindrical  28
+
+    Region:
+      Centroid: 52.0046°N 4.0231°E
+      Latitudes: 52°N to 52.01°N
+      Longitudes: 4°E eastward to 4.06°E
+      Reach: 2541 m
+      By direction: 598 m north, 2524 m east, 514 m south, 1583 m west
+
+    """
+
+  with_tool(() => {
+    expect run_command("", input: input) == CommandResult { stdout }
+  })
+}
+
+test "a wide sector at the south pole is azimuthal, and its edge there gets no note"
+    with scenarios {
+  input = `{"type":"Polygon","coordinates":`
+    + "[[[-100,-60],[0,-60],[100,-60],[100,-90],[-100,-90],[-100,-60]]]}"
+  stdout = """
+    Recommended: azimuthal (Lambert azimuthal equal-area)
+    Center: 78.4449°S 0°
+    Parameters: +proj=laea +lat_0=-78.4449 +lon_0=0 +datum=WGS84 +units=m
+
+    Scores:
+      azimuthal   100
+      conic         0
+      cylindrical   0
+
+    Region:
+      Centroid: 78.4449°S 0°
+      Latitudes: 90°S to 60°S
+      Longitudes: 100°W eastward to 100°E
+      Reach: 3757 km
+      By direction: 2051 km north, 3359 km east, 1747 km south, 3359 km west
+
+    Comparison:
+      azimuthal: scale 0.9568 to 1.0451
+        +proj=laea +lat_0=-78.4449 +lon_0=0 +datum=WGS84 +units=m
+      conic: no map
+      cylindrical: no map
+      Least distortion: azimuthal
+
+    """
+
+  with_tool(() => {
+    expect run_command("--compare", input: input) == CommandResult { stdout }
+  })
+}
+
+test "longitudes may run on past -180" with scenarios {
+  input = `{"type":"Polygon","coordinates":`
+    + "[[[-200,-45],[-160,-45],[-160,-35],[-200,-35],[-200,-45]]]}"
+  stdout = """
+    Recommended: conic (Albers equal-area conic)
+    Center: 40.4537°S 180°
+    Standard parallels: 43.3333°S and 36.6667°S
+    Parameters: +proj=aea +lat_0=-40.4537 +lon_0=180 +lat_1=-43.3333 +lat_2=-36.6667 +datum=WGS84 +units=m
+
+    Scores:
+      conic       100
+      azimuthal    47
+      cylindrical  37
+
+    Region:
+      Centroid: 40.4537°S 180°
+      Latitudes: 45°S to 35°S
+      Longitudes: 160°E eastward to 160°W
+      Reach: 1856 km
+      By direction: 606 km north, 1810 km east, 689 km south, 1810 km west
+
+    """
+
+  with_tool(() => {
+    expect run_command("", input: input) == CommandResult { stdout }
+  })
+}
+
+test "a spur with no width counts toward the bounds and the reach" with scenarios {
+  input = `{"type":"Polygon","coordinates":`
+    + "[[[0,40],[40,40],[40,50],[20,50],[20,80],[20,50],[0,50],[0,40]]]}"
+  stdout = """
+    Recommended: cylindrical (transverse cylindrical equal-area)
+    Center: 45.4385°N 20°E
+    Parameters: +proj=tcea +lat_0=45.4385 +lon_0=20 +datum=WGS84 +units=m
+
+    Scores:
+      cylindrical 100
+      conic        75
+      azimuthal    70
+
+    Region:
+      Centroid: 45.4385°N 20°E
+      Latitudes: 40°N to 80°N
+      Longitudes: 0° eastward to 40°E
+      Reach: 3843 km
+      By direction: 3843 km north, 1690 km east, 605 km south, 1690 km west
+
+    """
+
+  with_tool(() => {
+    expect run_command("", input: input) == CommandResult { stdout }
+  })
+}
+
+test "the sides of a belt and of its hole count toward no reach or range" with scenarios {
+  input = `{"type":"Polygon","coordinates":`
+    + "[[[-180,-60],[180,-60],[180,60],[-180,60],[-180,-60]],"
+    + "[[-180,-20],[180,-20],[180,20],[-180,20],[-180,-20]]]}"
+  stdout = """
+    Recommended: cylindrical (cylindrical equal-area)
+    Center: 0° 0°
+    Parameters: +proj=cea +lon_0=0 +k_0=0.8546 +datum=WGS84 +units=m
+
+    Scores:
+      cylindrical 100
+      azimuthal    60
+      conic         0
+
+    Region:
+      Centroid: none, so the reach is from 0° 0°
+      Latitudes: 60°S to 60°N
+      Longitudes: all
+      Reach: 17791 km
+      By direction: 17791 km north, 13190 km east, 17791 km south, 13190 km west
+
+    Comparison:
+      cylindrical: scale 0.5851 to 1.7092
+        +proj=cea +lon_0=0 +k_0=0.8546 +datum=WGS84 +units=m
+      azimuthal: scale varies more than twentyfold
+        +proj=laea +lat_0=0 +lon_0=0 +datum=WGS84 +units=m
+      conic: no map
+      Least distortion: cylindrical
+
+    """
+
+  with_tool(() => {
+    expect run_command("--compare", input: input) == CommandResult { stdout }
+  })
+}
+
+test "a hole that's written as a box takes the pole out of a cap" with scenarios {
+  input = `{"type":"Polygon","coordinates":`
+    + "[[[-180,55],[180,55],[180,90],[-180,90],[-180,55]],"
+    + "[[-180,80],[180,80],[180,90],[-180,90],[-180,80]]]}"
+  stdout = """
+    Recommended: azimuthal (stereographic)
+    Center: 90°N 0°
+    Parameters: +proj=stere +lat_0=90 +lon_0=0 +k_0=0.9501 +datum=WGS84 +units=m
+
+    Scores:
+      azimuthal   100
+      conic         0
+      cylindrical   0
+
+    Region:
+      Centroid: 90°N 0°
+      Latitudes: 55°N to 80°N
+      Longitudes: all
+      Reach: 3892 km
+      By direction: 3892 km north, 3892 km east, 3892 km south, 3892 km west
+
+    Comparison:
+      azimuthal: scale 0.9574 to 1.0446
+        +proj=stere +lat_0=90 +lon_0=0 +k_0=0.9501 +datum=WGS84 +units=m
+      conic: no map
+      cylindrical: no map
+      Least distortion: azimuthal
+
+    """
+
+  with_tool(() => {
+    expect run_command("--keep shape --compare", input: input) == CommandResult { stdout }
+  })
+}
