@@ -1,6 +1,8 @@
 // A polygon that's fit to measure: a ring, less its holes.
+import ./mass { Mass, is_clearly_larger }
 import ./outline { Outline, Refusal, is_degenerate }
-import ./ring { Crossing, Mass, Ring, is_clearly_larger, passes_latitudes }
+import ./path { passes_latitudes }
+import ./ring { Crossing, Ring }
 import ./sphere { Point, Pole, square_kilometers }
 import ./tangle { Tangles }
 

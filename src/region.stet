@@ -1,7 +1,7 @@
 // The analyst's polygons, taken together.
+import ./mass { Mass }
 import ./outline { Outline, Refusal, is_degenerate, whole_input }
 import ./polygon { Polygon, is_made_from, less_holes }
-import ./ring { Mass }
 import ./sphere { Point }
 
 // A part of the moment that's less than this share of the area is a rounding error.

@@ -1,38 +1,15 @@
-// One closed line on the globe, and the area and centroid of what it encloses.
+// One closed line on the globe, and what it encloses.
 import math { tau }
-import vectors { Vec3, vec3 }
-import extra/space
-import ./full_turn
 import ./joint { Joint }
-import ./longitudes { Span, surplus_turns }
+import ./longitudes { Span }
+import ./mass { Mass, is_clearly_larger, mass_from_parallel }
+import ./path { for_each_piece, passes_latitudes, turns, unroll }
 import ./seam { Seam }
 import ./sphere { Point, Pole, is_along_pole, only_pole_followed, rounding_error }
 
-// A long edge is measured in pieces of at most this many degrees.
-const longest_piece = 0.5
-
-// Two areas tie if they differ by less than this share, which allows for rounding.
-const tied_share = 1e-9
-
-// An area on the unit sphere, and the integral of the position over that area, which points at its
-// centroid.
-pub data Mass { area: F64 = 0.0, moment: Vec3<F64> = vec3(0.0, 0.0, 0.0) }
-
-pub fn Mass.plus(self, other: Mass) -> Mass {
-  Mass { area: @area + other.area, moment: @moment + other.moment }
-}
-
-pub fn Mass.times(self, factor: F64) -> Mass {
-  Mass { area: @area * factor, moment: @moment * factor }
-}
-
-pub fn is_clearly_larger(area: F64, other: F64) -> Bool { area > other * (1.0 + tied_share) }
-
 pub type Ring {
-  // The longitudes run on across the antimeridian. The path ends at the place where it began, which
-  // is a whole turn away if it goes around a pole.
-  pub readonly path: List<Point>,
-  pub readonly pole: Pole?,  // the pole that it goes around
+  pub readonly path: List<Point>,  // as path.stet describes it
+  pub readonly pole: Pole?,        // the pole that it goes around
   pub readonly seams: List<Seam>,
   pub readonly mass: Mass,
   joints: List<Joint>,
@@ -45,13 +22,6 @@ pub type Ring {
 
 // A place where a meridian meets a ring. Going north, the step is 1 into the ring and -1 out of it.
 pub data Crossing { latitude: F64, step: F64 }
-
-// The path has a corner at the latitude of each of the points.
-pub spec fn passes_latitudes(path: [Point], points: [Point]) -> Bool {
-  every point in points {
-    point != point or any corner in path { corner.latitude == point.latitude }
-  }
-}
 
 // The points may run in either direction, and needn't repeat the first at the end. A ring that goes
 // around the globe encloses the smaller of its two sides, or the northern one if they tie. But if
@@ -184,81 +154,4 @@ fn enclose(path: [Point], pole: Pole?) -> Ring {
   seams = Pole.all.filter_map(end => seam.find(path, pole, end))
   joints = if pole is none { joint.find(path) } else { [] }
   Ring { path, pole, seams, joints, mass: mass.times(direction), direction }
-}
-
-// Returns how many times the path goes around the globe to the east.
-fn turns(path: [Point]) -> F64 {
-  ((path[path.size - 1].longitude - path[0].longitude) / 360.0).round()
-}
-
-// Closes the ring, and moves each point by whole turns so that each edge goes the short way around.
-fn unroll(points: [Point]) -> List<Point> {
-  claim passes_latitudes(result, points)
-
-  var corners = copy points
-  corners.dedup()
-  prove passes_latitudes(corners, points)
-  if corners.size > 1 and corners[0] == corners[corners.size - 1] { _ = corners.pop() }
-
-  prove passes_latitudes(corners, points)
-  full_turns = full_turn.find(corners)
-  var path: List<Point> = [corners[0]], shift = 0.0
-  for index in 0..corners.size {
-    invariant path.size == index + 1
-    invariant every at in 0..min(index + 1, corners.size) {
-      identical(path[at].latitude, corners[at].latitude)
-    }
-
-    (start, end) = (corners[index], corners[(index + 1) % corners.size])
-    if not full_turns.has(index) {
-      shift -= 360.0 * surplus_turns(end.longitude - start.longitude)
-    }
-
-    path.push(Point { ..end, longitude: end.longitude + shift })
-  }
-
-  path
-}
-
-// Visits the two ends of each short piece of the path.
-fn for_each_piece(path: [Point], visit: fn(Point, Point)) {
-  for index in 1..path.size {
-    (start, end) = (path[index - 1], path[index])
-    degrees = max((end.longitude - start.longitude).abs(), (end.latitude - start.latitude).abs())
-    count = (degrees / longest_piece).ceil().to_int() else panic("coordinates are finite")
-    for piece in 0..count {
-      visit(
-        start.toward(end, F64(piece) / F64(count)),
-        start.toward(end, F64(piece + 1) / F64(count)),
-      )
-    }
-  }
-}
-
-// Adds up the strips of meridian between a parallel and the path, which count as negative where the
-// path runs west. What lies outside the ring cancels (Green's theorem).
-fn mass_from_parallel(path: [Point], base_latitude: F64) -> Mass {
-  gauss_offset = 0.5 / F64(3).sqrt()  // for two-point Gaussian quadrature
-  var total = Mass {}
-  for_each_piece(path, (start, end) => {
-    weight = (end.longitude - start.longitude).to_radians() / 2.0
-    for fraction in [0.5 - gauss_offset, 0.5 + gauss_offset] {
-      total = total.plus(meridian_mass(base_latitude, start.toward(end, fraction)).times(weight))
-    }
-  })
-
-  total
-}
-
-// Returns the mass of a meridian from a latitude up to a point, for each radian of its width. The
-// differences of sines are written as products, which keep their digits in a tiny polygon.
-fn meridian_mass(base_latitude: F64, top: Point) -> Mass {
-  height_radians = (top.latitude - base_latitude).to_radians()
-  middle_radians = (top.latitude + base_latitude).to_radians() / 2.0
-  outward = (height_radians + (2.0 * middle_radians).cos() * height_radians.sin()) / 2.0
-  northward = (2.0 * middle_radians).sin() * height_radians.sin() / 2.0
-  Mass {
-    area: 2.0 * middle_radians.cos() * (height_radians / 2.0).sin(),
-    moment: Vec3.of(space.direction_from_degrees(top.longitude) * outward, northward),
-  }
 }
