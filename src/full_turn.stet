@@ -2,14 +2,14 @@
 // and goes back down afterward, or the reverse, it's either the long side of a box around the whole
 // globe, or the tip of a spur where two halves were stitched together.
 import ./longitudes { surplus_turns }
-import ./sphere { Point, only_pole_followed }
+import ./sphere { Point }
 
 // In a ring that's taller than this, a shorter run to such an edge and back is a spur. It's about a
 // kilometer.
 const longest_overshoot = 0.01
 
 // Returns the corners that begin the long sides of a box. No corner may be repeated.
-pub fn find(corners: [Point]) -> Set<Int> {
+pub fn find(corners: [Point], follows_pole: Bool) -> Set<Int> {
   var sides = Set<Int>(), turns = 0.0, turns_of_sides = 0.0, south = 90.0, north = -90.0
   for corner in corners {
     south = min(south, corner.latitude)
@@ -32,7 +32,7 @@ pub fn find(corners: [Point]) -> Set<Int> {
 
   // A box closes without circling a pole. An edge along a pole can close a ring either way.
   adds_circles = (turns + turns_of_sides).abs() > turns.abs()
-  if adds_circles and only_pole_followed(corners) is none { Set() } else { sides }
+  if adds_circles and not follows_pole { Set() } else { sides }
 }
 
 // Returns how far a corner is north of where the ring leaves its meridian, going forward or back.

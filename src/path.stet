@@ -14,8 +14,8 @@ pub spec fn passes_latitudes(path: [Point], points: [Point]) -> Bool {
   }
 }
 
-// Closes the ring, and moves each point by whole turns so that each edge goes the short way around.
-pub fn unroll(points: [Point]) -> List<Point> {
+// Returns a ring's points without those that repeat the one before, or that only close the ring.
+pub fn corners_of(points: [Point]) -> List<Point> {
   claim passes_latitudes(result, points)
 
   var corners = copy points
@@ -24,7 +24,15 @@ pub fn unroll(points: [Point]) -> List<Point> {
   if corners.size > 1 and corners[0] == corners[corners.size - 1] { _ = corners.pop() }
 
   prove passes_latitudes(corners, points)
-  full_turns = full_turn.find(corners)
+  corners
+}
+
+// Closes the ring, and moves each corner by whole turns so that each edge goes the short way
+// around, apart from the long sides of a box around the world.
+pub fn unroll(corners: [Point], follows_pole: Bool) -> List<Point> {
+  claim passes_latitudes(result, corners)
+
+  full_turns = full_turn.find(corners, follows_pole)
   var path: List<Point> = [corners[0]], shift = 0.0
   for index in 0..corners.size {
     invariant path.size == index + 1

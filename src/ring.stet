@@ -3,9 +3,10 @@ import math { tau }
 import ./joint { Joint }
 import ./longitudes { Span }
 import ./mass { Mass, is_clearly_larger, mass_from_parallel }
-import ./path { for_each_piece, passes_latitudes, turns, unroll }
+import ./path { corners_of, for_each_piece, passes_latitudes, turns, unroll }
+import ./polar_edge { followed_pole, is_along_pole }
 import ./seam { Seam }
-import ./sphere { Point, Pole, is_along_pole, only_pole_followed, rounding_error }
+import ./sphere { Point, Pole, rounding_error }
 
 pub type Ring {
   pub readonly path: List<Point>,  // as path.stet describes it
@@ -13,7 +14,8 @@ pub type Ring {
   pub readonly seams: List<Seam>,
   pub readonly mass: Mass,
   joints: List<Joint>,
-  direction: F64,  // 1 if it runs clockwise on a map, and otherwise -1
+  followed: Pole?,  // the pole that it has an edge along, unless it touches the other too
+  direction: F64,   // 1 if it runs clockwise on a map, and otherwise -1
 }
   // Only a ring that has a corner at a pole can have a seam there.
   claim every found in @seams {
@@ -25,29 +27,30 @@ pub data Crossing { latitude: F64, step: F64 }
 
 // The points may run in either direction, and needn't repeat the first at the end. A ring that goes
 // around the globe encloses the smaller of its two sides, or the northern one if they tie. But if
-// it follows just one pole, it encloses that side.
+// it follows a pole, it encloses that side.
 pub fn Ring.new(points: [Point]) -> Ring {
   require not points.is_empty()
 
   claim passes_latitudes(result.path, points)
 
-  path = unroll(points)
-  if turns(path) == 0.0 { return enclose(path, none) }
-  if only_pole_followed(path[1..]) is some(pole) { return enclose(path, pole) }
-  northern = enclose(path, :north)
-  if is_clearly_larger(northern.mass.area, tau) { enclose(path, :south) } else { northern }
+  corners = corners_of(points)
+  followed = followed_pole(corners)
+  path = unroll(corners, follows_pole: followed is not none)
+  if turns(path) == 0.0 { return enclose(path, followed, around: none) }
+  if followed is not none { return enclose(path, followed, around: followed) }
+
+  northern = enclose(path, followed, around: :north)
+  if not is_clearly_larger(northern.mass.area, tau) { return northern }
+  enclose(path, followed, around: :south)
 }
 
-// Returns false if it follows the other pole, and never touches this one.
-pub fn Ring.can_enclose(self, pole: Pole) -> Bool {
-  (only_pole_followed(@path[1..]) else pole) == pole
-}
+pub fn Ring.can_enclose(self, pole: Pole) -> Bool { @followed is none or @followed == pole }
 
 // Returns the side of the same line that has this pole in it.
 pub fn Ring.around(self, pole: Pole) -> Ring {
   require @pole is not none
 
-  enclose(@path, pole)
+  enclose(@path, @followed, around: pole)
 }
 
 // Returns true if the pole is inside it, whether it goes around the pole or has a seam there.
@@ -147,11 +150,11 @@ pub fn Ring.crossings(self, longitude: F64) -> List<Crossing> {
   found
 }
 
-fn enclose(path: [Point], pole: Pole?) -> Ring {
+fn enclose(path: [Point], followed: Pole?, around: Pole?) -> Ring {
   // Any parallel will do for a ring without a pole, and a close one loses the fewest digits.
-  mass = mass_from_parallel(path, pole?.latitude else path[0].latitude)
+  mass = mass_from_parallel(path, around?.latitude else path[0].latitude)
   direction = F64(1).copysign(mass.area)
-  seams = Pole.all.filter_map(end => seam.find(path, pole, end))
-  joints = if pole is none { joint.find(path) } else { [] }
-  Ring { path, pole, seams, joints, mass: mass.times(direction), direction }
+  seams = Pole.all.filter_map(pole => seam.find(path, around, pole))
+  joints = if around is none { joint.find(path) } else { [] }
+  Ring { path, pole: around, seams, joints, followed, mass: mass.times(direction), direction }
 }

@@ -2,7 +2,8 @@
 // settle which way the analyst meant, so she's told.
 import ./longitudes { surplus_turns }
 import ./outline { Outline }
-import ./sphere { Point, is_along_pole, rounding_error, touches_both_poles }
+import ./polar_edge { is_along_pole, touches_both_poles }
+import ./sphere { Point, rounding_error }
 
 // An edge that's taken to span fewer degrees of longitude than lie between its ends as written.
 pub data Shortcut { name: Text, from: F64, to: F64, degrees: F64 }

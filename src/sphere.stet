@@ -75,25 +75,3 @@ pub fn is_on_meridian(point: Point, longitude: F64) -> Bool {
 pub fn follows_meridian(start: Point, end: Point) -> Bool {
   (end.longitude - start.longitude).abs() < rounding_error
 }
-
-// On the globe, such an edge is just the pole.
-pub fn is_along_pole(start: Point, end: Point) -> Bool {
-  start.latitude.abs() == 90.0 and end.latitude == start.latitude
-}
-
-pub fn touches_both_poles(corners: [Point]) -> Bool {
-  corners.any(corner => corner.latitude == 90.0) and corners.any(corner => corner.latitude == -90.0)
-}
-
-// Returns the pole that a ring has an edge along, if it doesn't touch the other. What that ring
-// encloses is the same whichever way around such an edge goes. No corner may be repeated.
-pub fn only_pole_followed(corners: [Point]) -> Pole? {
-  if touches_both_poles(corners) { return none }
-  for index, start in corners {
-    if is_along_pole(start, corners[(index + 1) % corners.size]) {
-      return if start.latitude > 0.0 { :north } else { :south }
-    }
-  }
-
-  none
-}
