@@ -1,5 +1,7 @@
 // On a flat map, a ring can have an edge along a pole. On the globe that's just the pole, so it has
 // no longitudes of its own, and no short or long way around.
+import ./longitudes { Span }
+import ./path { turns }
 import ./sphere { Point, Pole }
 
 pub fn is_along_pole(start: Point, end: Point) -> Bool {
@@ -21,4 +23,36 @@ pub fn followed_pole(corners: [Point]) -> Pole? {
   }
 
   none
+}
+
+// Returns the longitudes of a path's other edges. There's a span for each stretch between two edges
+// along a pole, and they may overlap.
+pub fn edge_longitudes(path: [Point]) -> List<Span> {
+  var spans = split_at_poles(path)
+  begins_mid_stretch = not is_along_pole(path[0], path[1])
+    and not is_along_pole(path[path.size - 2], path[path.size - 1])
+  if begins_mid_stretch and spans.size > 1 and spans.pop() is some(last) {
+    // The last span and the first are the two halves of that stretch.
+    shift = 360.0 * turns(path)
+    spans[0] = spans[0].widened_to(last.west - shift).widened_to(last.east - shift)
+  }
+
+  spans
+}
+
+// Returns the spans in order, from where the path begins to where it ends.
+fn split_at_poles(path: [Point]) -> List<Span> {
+  var spans = List<Span>(), stretch: Span? = none
+  for index in 1..path.size {
+    (start, end) = (path[index - 1], path[index])
+    if not is_along_pole(start, end) {
+      so_far = stretch else Span { west: start.longitude, east: start.longitude }
+      stretch = so_far.widened_to(end.longitude)
+    } else if stretch.take() is some(span) {
+      spans.push(span)
+    }
+  }
+
+  if stretch is some(last) { spans.push(last) }
+  spans
 }

@@ -4,7 +4,7 @@ import ./joint { Joint }
 import ./longitudes { Span }
 import ./mass { Mass, is_clearly_larger, mass_from_parallel }
 import ./path { corners_of, for_each_piece, passes_latitudes, turns, unroll }
-import ./polar_edge { followed_pole, is_along_pole }
+import ./polar_edge { edge_longitudes, followed_pole }
 import ./seam { Seam }
 import ./sphere { Point, Pole, rounding_error }
 
@@ -82,35 +82,17 @@ pub fn Ring.perimeter(self) -> F64 {
   total
 }
 
-// Returns the longitudes of what it encloses. An edge along a pole has none of its own, so there's
-// a span for each stretch between such edges, and they may overlap.
+// Returns the longitudes of what it encloses, as spans that may overlap.
 pub fn Ring.longitudes(self) -> List<Span> {
-  var spans = List<Span>(), stretch: Span? = none
-  for index in 1..@path.size {
-    (start, end) = (@path[index - 1], @path[index])
-    if not is_along_pole(start, end) {
-      so_far = stretch else Span { west: start.longitude, east: start.longitude }
-      stretch = so_far.widened_to(end.longitude)
-    } else if stretch.take() is some(span) {
-      spans.push(span)
-    }
-  }
-
-  // The last stretch runs on into the first, unless the path begins along a pole.
-  if stretch is some(last) {
-    if spans.is_empty() or is_along_pole(@path[0], @path[1]) {
-      spans.push(last)
-    } else {
-      shift = 360.0 * turns(@path)
-      spans[0] = spans[0].widened_to(last.west - shift).widened_to(last.east - shift)
-    }
-  }
+  spans = edge_longitudes(@path)
+  if @latitudes() != (-90.0, 90.0) { return spans }
 
   // A meridian that meets no edge may still be inside, from one pole to the other.
-  if @latitudes() != (-90.0, 90.0) { return spans }
-  spans + longitudes.gaps(spans).filter(gap => {
-    @crossings(gap.at(0.5)).sum(found => if found.latitude < 0.0 { found.step } else { 0.0 }) != 0.0
-  })
+  spans + longitudes.gaps(spans).filter(gap => @encloses_equator_at(gap.at(0.5)))
+}
+
+fn Ring.encloses_equator_at(self, longitude: F64) -> Bool {
+  @crossings(longitude).sum(found => if found.latitude < 0.0 { found.step } else { 0.0 }) != 0.0
 }
 
 // Returns the southern and northern limits of what it encloses.
