@@ -7,11 +7,11 @@ import ./sphere { Point, Pole, wrap_longitude }
 
 pub data Bounds { longitudes: Span, south: F64, north: F64 }
 
-// Apart from its seams, no corner of the ring is south of the first latitude or north of the
+// Apart from its polar seams, no corner of the ring is south of the first latitude or north of the
 // second.
 pub spec fn lies_between(ring: Ring, south: F64, north: F64) -> Bool {
   every point in ring.path {
-    ring.is_on_seam(point) or (not point.latitude < south and not point.latitude > north)
+    ring.is_on_polar_seam(point) or (not point.latitude < south and not point.latitude > north)
   }
 }
 
@@ -23,7 +23,7 @@ pub spec fn surrounds(polygon: Polygon, pole: Pole) -> Bool {
 // A hole that takes out a pole is the polygon's edge on that side, as in a belt.
 spec fn edge_lies_between(hole: Ring, south: F64, north: F64) -> Bool {
   every point in hole.path {
-    if not hole.is_on_seam(point) {
+    if not hole.is_on_polar_seam(point) {
       not (hole.holds(:south) and point.latitude < south)
         and not (hole.holds(:north) and point.latitude > north)
     }
@@ -39,7 +39,7 @@ pub spec fn polygon_lies_between(polygon: Polygon, south: F64, north: F64) -> Bo
 
 spec fn has_corner_at(ring: Ring, latitude: F64) -> Bool {
   any point in ring.path {
-    not ring.is_on_seam(point) and identical(point.latitude, latitude)
+    not ring.is_on_polar_seam(point) and identical(point.latitude, latitude)
   }
 }
 
@@ -104,7 +104,7 @@ fn corner_latitudes(ring: Ring) -> (F64, F64) {
 
   var south = 90.0, north = -90.0
   for point in ring.path {
-    if ring.is_on_seam(point) { continue }
+    if ring.is_on_polar_seam(point) { continue }
     south = min(south, point.latitude)
     north = max(north, point.latitude)
   }

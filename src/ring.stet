@@ -1,6 +1,5 @@
 // One closed line on the globe, and what it encloses.
 import math { tau }
-import ./joint { Joint }
 import ./longitudes { Span }
 import ./mass { Mass, is_clearly_larger, mass_from_parallel }
 import ./path { corners_of, for_each_piece, passes_latitudes, turns, unroll }
@@ -13,13 +12,14 @@ pub type Ring {
   pub readonly pole: Pole?,        // the pole that it goes around
   pub readonly seams: List<Seam>,
   pub readonly mass: Mass,
-  joints: List<Joint>,
   followed: Pole?,  // the pole that it has an edge along, unless it touches the other too
   direction: F64,   // 1 if it runs clockwise on a map, and otherwise -1
 }
-  // Only a ring that has a corner at a pole can have a seam there.
+  // Only a ring that has a corner at a pole can have a seam that takes it in.
   claim every found in @seams {
-    any corner in @path { corner.latitude == found.pole.latitude }
+    if found.pole is some(pole) {
+      any corner in @path { corner.latitude == pole.latitude }
+    }
   }
 
 // A place where a meridian meets a ring. Going north, the step is 1 into the ring and -1 out of it.
@@ -55,7 +55,7 @@ pub fn Ring.around(self, pole: Pole) -> Ring {
 
 // Returns true if the pole is inside it, whether it goes around the pole or has a seam there.
 pub fn Ring.holds(self, pole: Pole) -> Bool {
-  @pole == pole or @seams.any(found => found.pole == pole)
+  @pole == pole or seam.taking_in(@seams, pole) is not none
 }
 
 // Returns its path in the direction that has its inside on the left.
@@ -63,16 +63,12 @@ pub fn Ring.counterclockwise_path(self) -> List<Point> {
   if @direction > 0.0 { @path.reversed() } else { @path }
 }
 
-pub fn Ring.is_on_seam(self, point: Point) -> Bool { @seams.any(found => found.has(point)) }
+pub fn Ring.is_on_polar_seam(self, point: Point) -> Bool { seam.is_on_polar_seam(@seams, point) }
 
-// Visits the two ends of each short piece of its edges, which leave out the seams and the joints.
-// Each piece ends at a place where another starts.
+// Visits the two ends of each short piece of its edges, which leave out the seams. Each piece ends
+// at a place where another starts.
 pub fn Ring.for_each_edge_piece(self, visit: fn(Point, Point)) {
-  for_each_piece(@path, (start, end) => {
-    var piece = (start, end)
-    for found in @seams { piece = found.trim(piece.0, piece.1) else return }
-    joint.for_each_part(@joints, piece.0, piece.1, visit)
-  })
+  for_each_piece(@path, (start, end) => seam.for_each_part(@seams, start, end, visit))
 }
 
 // Returns the length on the unit sphere.
@@ -136,7 +132,6 @@ fn enclose(path: [Point], followed: Pole?, around: Pole?) -> Ring {
   // Any parallel will do for a ring without a pole, and a close one loses the fewest digits.
   mass = mass_from_parallel(path, around?.latitude else path[0].latitude)
   direction = F64(1).copysign(mass.area)
-  seams = Pole.all.filter_map(pole => seam.find(path, around, pole))
-  joints = if around is none { joint.find(path) } else { [] }
-  Ring { path, pole: around, seams, joints, followed, mass: mass.times(direction), direction }
+  seams = seam.find(path, around)
+  Ring { path, pole: around, seams, followed, mass: mass.times(direction), direction }
 }
