@@ -1,6 +1,7 @@
 // These tests run the real main on a simulated machine.
 import random
 import server/scenarios { CommandResult, run_command }
+import ./end_to_end/inputs { from_coordinates, polygon_with_holes, ring_json, separate_polygons }
 import ./model { Island, Rectangle, expected_advice }
 import ./shapes { AnyLongitude, as_written, at, box, parallel, rewritten }
 import ./sphere { Point }
@@ -73,11 +74,11 @@ test "each other refusal says what it's about, and why" with scenarios {
   (input, message) = each(
     (`{"type":"FeatureCollection","features":[]}`, "the input has no polygons"),
     (
-      multipolygon_json(["[[[0,0],[4,0],[0,3]]]", "[[[0,0],[1,1],[2,2]]]"]),
+      from_coordinates(["[[[0,0],[4,0],[0,3]]]", "[[[0,0],[1,1],[2,2]]]"]),
       "polygon 2 of the input encloses no area",
     ),
     (
-      multipolygon_json(["[[[0,0],[4,0],[0,4],[4,4]]]"]),
+      from_coordinates(["[[[0,0],[4,0],[0,4],[4,4]]]"]),
       "polygon 1 of the input crosses itself, or has a hole that isn't inside it",
     ),
   )
@@ -141,26 +142,8 @@ test "what's printed keeps the rules about candidates and parallels" (
   }
 }
 
-fn ring_json(ring: [Point]) -> Text {
-  "[{ring.map(point => "[{point.longitude},{point.latitude}]").join(",")}]"
-}
-
-fn multipolygon_json(polygons: [Text]) -> Text {
-  `{"type":"MultiPolygon","coordinates":[` + polygons.join(",") + "]}"
-}
-
-// The first ring is the outside, and the rest are holes.
-fn polygon_json(rings: [List<Point>]) -> Text {
-  multipolygon_json(["[{rings.map(ring => ring_json(ring)).join(",")}]"])
-}
-
-// Each ring is a polygon of its own.
-fn multipolygon(rings: [List<Point>]) -> Text {
-  multipolygon_json(rings.map(ring => "[{ring_json(ring)}]"))
-}
-
 test "the center that's printed is the map's, where that isn't the centroid" {
-  advice = report_for(multipolygon([
+  advice = report_for(separate_polygons([
     box(100.0, 40.0, 130.0, 50.0),
     box(130.0, 40.0, 250.0, 40.1),
     box(250.0, 40.0, 350.0, 40.1),
@@ -173,7 +156,7 @@ test "the center that's printed is the map's, where that isn't the centroid" {
 test "the center is rounded the same way on its own line and in the parameters" {
   // The centroid's longitude is halfway between two that can be printed.
   west = F64(each(1..40))
-  advice = report_for(multipolygon([box(west, 0.0, west + 0.0001, 0.0001)]))
+  advice = report_for(separate_polygons([box(west, 0.0, west + 0.0001, 0.0001)]))
   [_, center, parameters, ..] = advice.lines() else panic("expected the pick's lines")
   longitude = center.cut_last(' ').1 else panic("expected a longitude")
   expect parameters.contains("+lon_0={longitude.trim_suffix("°E")} ")
@@ -181,7 +164,7 @@ test "the center is rounded the same way on its own line and in the parameters" 
 
 test "each reach is printed with its own direction" {
   // The centroid is at 0° 0°, and a degree is 111 km.
-  advice = report_for(multipolygon([[at(-0.4, -0.1), at(0.3, -0.5), at(0.1, 0.6)]]))
+  advice = report_for(separate_polygons([[at(-0.4, -0.1), at(0.3, -0.5), at(0.1, 0.6)]]))
   expect advice.ends_with("By direction: 67 km north, 33 km east, 56 km south, 44 km west\n")
 }
 
@@ -218,7 +201,7 @@ fn random_islands(edit rng: random.Rng) -> List<Island> {
 
 // Writes each ring in either direction, from any corner.
 fn islands_json(islands: [Island], edit rng: random.Rng) -> Text {
-  multipolygon_json(islands.map(island => {
+  from_coordinates(islands.map(island => {
     rings = ([island.outer] + island.holes).map(side => {
       corners = box(side.west, side.south, side.east, side.north)
       first = rng.below(4)
@@ -271,7 +254,7 @@ test "a belt along the equator is cylindrical when its 180 has a rounding error"
   east = 180.00000000000006
   south_side: List<Point> = [at(-180.0, -20.0), at(east, -20.0)]
   north_side = [east, 60.0, -60.0, -180.0].map(longitude => at(longitude, 20.0))
-  advice = report_for(multipolygon([south_side + north_side]))
+  advice = report_for(separate_polygons([south_side + north_side]))
   expect advice.starts_with("Recommended: cylindrical")
   expect advice.contains("Latitudes: 20°S to 20°N\n")
 }
@@ -298,20 +281,20 @@ test "rounding errors don't change what's printed for a region at the map's edge
   for outer in [copy sides, sides + coast, box(-12.0, south, 12.0, north)] {
     rings = [outer] + lakes
     inexact = rings.map(ring => with_rounding_errors(ring, edit rng))
-    expect report_for(polygon_json(inexact)) == report_for(polygon_json(rings))
+    expect report_for(polygon_with_holes(inexact)) == report_for(polygon_with_holes(rings))
   }
 }
 
 test "a lake with a corner that strays outside its ring doesn't change the family" {
   lake: List<Point> = [at(12.0, 48.0), at(12.1, 48.0), at(12.05, 33.0)]
-  advice = report_for(polygon_json([box(0.0, 40.0, 26.0, 50.0), lake]))
+  advice = report_for(polygon_with_holes([box(0.0, 40.0, 26.0, 50.0), lake]))
   expect advice.starts_with("Recommended: conic")
   expect advice.contains("Latitudes: 40°N to 50°N\n")
 }
 
 test "a belt along the equator is cylindrical when it's written as one cap less another" {
   caps = [box(-180.0, -20.0, 180.0, 90.0), box(-180.0, 20.0, 180.0, 90.0)]
-  advice = report_for(polygon_json(caps))
+  advice = report_for(polygon_with_holes(caps))
   expect advice.starts_with("Recommended: cylindrical")
   expect advice.contains("Latitudes: 20°S to 20°N\n")
 }
@@ -352,7 +335,7 @@ fn note(name: Str, from: Str, to: Str, degrees: Str) -> Text {
 
 test "a belt that's measured as a sliver gets a note" with scenarios {
   with_tool(() => {
-    result = run_command("", input: multipolygon([box(-179.5, -20.0, 179.5, 20.0)]))
+    result = run_command("", input: separate_polygons([box(-179.5, -20.0, 179.5, 20.0)]))
     expect result.exit_code == 0
     expect result.stdout.contains("Longitudes: 179.5°E eastward to 179.5°W\n")
     expect result.stderr == note("polygon 1 of the input", "-179.5", "179.5", "1")
@@ -360,7 +343,7 @@ test "a belt that's measured as a sliver gets a note" with scenarios {
 }
 
 test "the one note is about the edge that spans the most, in any polygon" with scenarios {
-  input = multipolygon([box(177.0, -19.0, -178.0, -16.0), box(160.0, -30.0, -150.0, -20.0)])
+  input = separate_polygons([box(177.0, -19.0, -178.0, -16.0), box(160.0, -30.0, -150.0, -20.0)])
   with_tool(() => {
     result = run_command("", input: input)
     expect result.exit_code == 0 and result.stdout.contains("Center: 25.3869°S 175.1824°W\n")
@@ -415,7 +398,7 @@ test "standard error names the widest edge that's taken shorter than it's writte
     [written_box(west, width, 2, edit rng)] + holes
   })
 
-  input = multipolygon_json(polygons.map(rings => {
+  input = from_coordinates(polygons.map(rings => {
     written = rings.map(ring => {
       ring_json(ring.map(corner => at(F64(corner.hundredths) / 100.0, F64(corner.latitude))))
     })
@@ -433,7 +416,7 @@ test "ends that are 180° apart or on one meridian get no note, despite rounding
   (west, east) =
     each((-90.0, 90.0), (177.6, 357.6), (-180.0, 180.0), (0.0, 360.0), (-180.0, 180.00000000000006))
 
-  input = multipolygon([[at(west, 0.0), at(east, 0.0), at(east, 9.0), at(west, 9.0)]])
+  input = separate_polygons([[at(west, 0.0), at(east, 0.0), at(east, 9.0), at(west, 9.0)]])
   with_tool(() => {
     result = run_command("", input: input)
     expect result.exit_code == 0 and result.stderr == ""
@@ -448,7 +431,7 @@ test "an edge gets a note however little it's shortened, or is left of it" with 
     (-355.5, 359.0, "5.5"),
   )
 
-  input = multipolygon([[at(west, 0.0), at(east, 0.0), at(east, 9.0), at(west, 9.0)]])
+  input = separate_polygons([[at(west, 0.0), at(east, 0.0), at(east, 9.0), at(west, 9.0)]])
   with_tool(() => {
     expect run_command("", input: input).stderr
       == note("polygon 1 of the input", "{west}", "{east}", degrees)
@@ -456,7 +439,7 @@ test "an edge gets a note however little it's shortened, or is left of it" with 
 }
 
 test "a refused input gets no note" with scenarios {
-  input = multipolygon([box(170.0, 0.0, -170.0, 9.0), [at(170.0, 0.0), at(-170.0, 0.0)]])
+  input = separate_polygons([box(170.0, 0.0, -170.0, 9.0), [at(170.0, 0.0), at(-170.0, 0.0)]])
   stderr = "choose-projection: polygon 2 of the input has a ring with fewer than three distinct "
     + "points\n"
   with_tool(() => {
@@ -465,7 +448,7 @@ test "a refused input gets no note" with scenarios {
 }
 
 test "the world without Antarctica gets a cylinder" {
-  expect report_for(multipolygon([box(-180.0, -60.0, 180.0, 90.0)])) == """
+  expect report_for(separate_polygons([box(-180.0, -60.0, 180.0, 90.0)])) == """
     Recommended: cylindrical (cylindrical equal-area)
     Center: 15°N 0°
     Parameters: +proj=cea +lon_0=0 +k_0=0.8175 +datum=WGS84 +units=m
@@ -504,7 +487,7 @@ test "a polar region can only get a cylinder if it crosses the equator" {
     ),
   )
 
-  advice = report_for(multipolygon([ring]))
+  advice = report_for(separate_polygons([ring]))
   expect advice.contains(parameters) and advice.contains(scores)
 }
 
@@ -556,7 +539,7 @@ test "a comparison shows that an azimuthal map stretches Russia less than the pi
 }
 
 test "a comparison has words for a scale with no limit, and for a family that scores 0" {
-  input = multipolygon([box(-180.0, -60.0, 180.0, 90.0)])
+  input = separate_polygons([box(-180.0, -60.0, 180.0, 90.0)])
   expect advise(input, compare: true).report == report_for(input) + """
 
     Comparison:
@@ -748,7 +731,7 @@ test "the world without Antarctica is stereographic, since Mercator can't show i
 }
 
 test "a region that no conformal map can show is refused" with scenarios {
-  input = multipolygon([box(-180.0, -90.0, 180.0, 90.0)])
+  input = separate_polygons([box(-180.0, -90.0, 180.0, 90.0)])
   stderr = "choose-projection: no conformal map can show the whole region. Try --keep area\n"
   with_tool(() => {
     expect run_command(each("--keep shape", "--keep shape --compare"), input: input)
@@ -767,7 +750,7 @@ test "keeping area is the default, and only shape can be kept instead" with scen
 
 // Easter Island, the mainland and Robinson Crusoe Island.
 fn chile_with_islets() -> Text {
-  multipolygon_json([
+  from_coordinates([
     "[[[-109.42,-27.18],[-109.27,-27.18],[-109.27,-27.08],[-109.42,-27.08],[-109.42,-27.18]]]",
     "[[[-70.4,-18.3],[-69.5,-17.5],[-67,-23],[-70.3,-31.5],[-71.8,-44],[-73,-50.5],[-68.4,-52.3],"
       + "[-66.5,-55.2],[-69,-55.7],[-74.7,-52.8],[-75.6,-47],[-73.6,-37.3],[-71.6,-33],"
@@ -860,7 +843,7 @@ test "of two boxes that span the same degrees, the one nearer a pole is left out
 }
 
 test "an atoll and an islet on the antimeridian are left out" with scenarios {
-  input = multipolygon_json([
+  input = from_coordinates([
     "[[[170,-20],[178,-20],[178,-16],[170,-16],[170,-20]]]",
     "[[[179.9,-17],[180.1,-17],[180.1,-16.9],[179.9,-16.9],[179.9,-17]]]",
     "[[[160,5],[161,5],[161,6],[160,6],[160,5]],"
@@ -895,7 +878,7 @@ test "an atoll and an islet on the antimeridian are left out" with scenarios {
 }
 
 test "a least area may have decimals, and a comparison is of what's left" with scenarios {
-  input = multipolygon_json([
+  input = from_coordinates([
     "[[[4,52],[4.03,52],[4.03,52.01],[4,52.01],[4,52]]]",
     "[[[4.2,52.1],[4.204,52.1],[4.204,52.104],[4.2,52.104],[4.2,52.1]]]",
   ])
@@ -936,7 +919,7 @@ test "a least area may have decimals, and a comparison is of what's left" with s
 }
 
 test "an islet at a pole rules out no conformal map once it's left out" with scenarios {
-  input = multipolygon_json([
+  input = from_coordinates([
     "[[[0,40],[40,40],[40,50],[0,50],[0,40]]]",
     "[[[100,89.9],[110,89.9],[110,90],[100,90],[100,89.9]]]",
   ])
@@ -978,7 +961,7 @@ test "an islet at a pole rules out no conformal map once it's left out" with sce
 }
 
 test "an input is refused if every polygon is left out" with scenarios {
-  input = multipolygon([box(10.0, 0.0, 11.0, 1.0), box(10.0, 70.0, 11.0, 71.0)])
+  input = separate_polygons([box(10.0, 0.0, 11.0, 1.0), box(10.0, 70.0, 11.0, 71.0)])
   stderr = "choose-projection: every polygon is smaller than --min-area\n"
   with_tool(() => {
     options = each("--min-area 20000", "--min-area 1e308 --keep shape --compare")
@@ -1004,7 +987,7 @@ test "an unfit islet is still refused by name" with scenarios {
     ),
   )
 
-  input = multipolygon_json(["[[[0,0],[4,0],[0,3]]]", islet])
+  input = from_coordinates(["[[[0,0],[4,0],[0,3]]]", islet])
   with_tool(() => {
     expect run_command(each("--min-area 1000", "--min-area 1e9"), input: input) == CommandResult {
       exit_code: 1,
@@ -1014,7 +997,7 @@ test "an unfit islet is still refused by name" with scenarios {
 }
 
 test "a belt that's left out because it's measured as a sliver still gets a note" with scenarios {
-  input = multipolygon([box(0.0, 0.0, 9.0, 9.0), box(-179.9, 0.0, 179.9, 1.0)])
+  input = separate_polygons([box(0.0, 0.0, 9.0, 9.0), box(-179.9, 0.0, 179.9, 1.0)])
   with_tool(() => {
     result = run_command("--min-area 5000", input: input)
     expect result.stdout.ends_with("  Left out: 1 of 2 polygons, 0.25% of the area\n")
@@ -1035,20 +1018,20 @@ test "islets change nothing but their own line, wherever they lie and are listed
   var rings = List.filled(2, islet)
   rings.insert(each(0..3), mainland)
   keep = each(Keep.all)
-  printed = advise(multipolygon(rings), keep, compare: true, min_area: 10_000.0).report
+  printed = advise(separate_polygons(rings), keep, compare: true, min_area: 10_000.0).report
   expect printed.lines().filter(line => not line.starts_with("  Left out: 2 of 3 "))
-    == advise(multipolygon([mainland]), keep, compare: true).report.lines()
+    == advise(separate_polygons([mainland]), keep, compare: true).report.lines()
 }
 
 test "a wide sector that reaches a pole keeps its longitudes, and its map doesn't cut it"
     with scenarios {
   input = each(
-    multipolygon_json([
+    from_coordinates([
       "[[[30,-60],[180,-60],[180,60],[30,60],[30,-60]]]",
       "[[[-180,-60],[-70,-60],[-70,60],[-180,60],[-180,-60]]]",
       "[[[30,60],[180,60],[-180,60],[-70,60],[-70,90],[30,90],[30,60]]]",
     ]),
-    multipolygon_json(["[[[30,-60],[180,-60],[-180,-60],[-70,-60],[-70,90],[30,90],[30,-60]]]"]),
+    from_coordinates(["[[[30,-60],[180,-60],[-180,-60],[-70,-60],[-70,90],[30,90],[30,-60]]]"]),
   )
 
   stdout = """
@@ -1078,10 +1061,10 @@ test "a wide sector that reaches a pole keeps its longitudes, and its map doesn'
 test "an edge along a pole only gets a note if the ring touches the other pole too" {
   pole = each(90.0, -90.0)
   rim: List<Point> = [at(-100.0, 0.0), at(0.0, 0.0), at(100.0, 0.0)]
-  sector = advise(multipolygon([rim + [at(100.0, pole), at(-100.0, pole)]]))
+  sector = advise(separate_polygons([rim + [at(100.0, pole), at(-100.0, pole)]]))
   expect sector.report.contains("Longitudes: 100°W eastward to 100°E\n") and sector.note is none
 
-  lune = advise(multipolygon([box(-100.0, -pole, 100.0, pole)]))
+  lune = advise(separate_polygons([box(-100.0, -pole, 100.0, pole)]))
   expect lune.report.contains("Longitudes: 100°E eastward to 100°W\n") and lune.note is not none
 }
 
@@ -1109,13 +1092,13 @@ test "a spur at either crossing of the antimeridian leaves a box a box" with sce
     """
 
   with_tool(() => {
-    expect run_command("", input: multipolygon_json([northern])) == CommandResult { stdout }
+    expect run_command("", input: from_coordinates([northern])) == CommandResult { stdout }
   })
 
   southern = "[[[170,60],[180,60],[180,59.999],[-180,59.999],[-180,60],[-160,60],[-160,70],"
     + "[-180,70],[180,70],[170,70]]]"
   unbroken = "[[[170,60],[180,60],[180,59.999],[180,60],[200,60],[200,70],[170,70]]]"
-  expect report_for(multipolygon_json([southern])) == report_for(multipolygon_json([unbroken]))
+  expect report_for(from_coordinates([southern])) == report_for(from_coordinates([unbroken]))
 }
 
 // Returns a ring that runs on past 180 as it would be if it were cut there and stitched together,
@@ -1179,10 +1162,10 @@ test "a region with spurs at the antimeridian gets the same report when it's sti
   ]
 
   for ring in shapes {
-    expected = report_for(multipolygon([ring]))
+    expected = report_for(separate_polygons([ring]))
     for _ in 0..4 {
       written = rewritten(stitched(ring, edit rng), edit rng)
-      expect report_for(multipolygon([written])) == expected
+      expect report_for(separate_polygons([written])) == expected
     }
   }
 }
@@ -1236,14 +1219,14 @@ test "a hole across the antimeridian is taken out of a belt" with scenarios {
     """
 
   (options, edge, stdout) = each(("--compare", 75.0, compared), ("--keep shape", 88.0, conformal))
-  input = multipolygon_json(["[{ring_json(box(-180.0, -edge, 180.0, edge))},{hole}]"])
+  input = from_coordinates(["[{ring_json(box(-180.0, -edge, 180.0, edge))},{hole}]"])
   with_tool(() => {
     expect run_command(options, input: input) == CommandResult { stdout }
   })
 }
 
 test "a band that nearly circles the globe reaches as far as its ends" with scenarios {
-  input = multipolygon_json([
+  input = from_coordinates([
     "[[[-179.8,-10.2],[0,-10.2],[179.8,-10.2],[179.8,10.2],[0,10.2],[-179.8,10.2],[-179.8,-10.2]]]",
   ])
 
@@ -1272,7 +1255,7 @@ test "a band that nearly circles the globe reaches as far as its ends" with scen
 }
 
 test "an island with a small loop is kept if it covers the least area" with scenarios {
-  input = multipolygon_json([
+  input = from_coordinates([
     "[[[0,40],[10,40],[10,50],[0,50],[0,40]]]",
     "[[[50,0],[51,0],[51,1],[50,1],[50,-0.09],[49.91,-0.09],[49.91,0],[50,0]]]",
   ])
@@ -1305,7 +1288,7 @@ test "an island with a small loop is kept if it covers the least area" with scen
 
 test "so are islands with a stray or a repeated hole, but not a smaller sound one" with scenarios {
   lake = "[[20.1,0.1],[20.19,0.1],[20.19,0.19],[20.1,0.19],[20.1,0.1]]"
-  input = multipolygon_json([
+  input = from_coordinates([
     "[[[0,40],[10,40],[10,50],[0,50],[0,40]]]",
     "[[[0,0],[1,0],[1,1],[0,1],[0,0]],[[0.95,0.4],[1.04,0.4],[1.04,0.6],[0.95,0.6],[0.95,0.4]]]",
     "[[[20,0],[21,0],[21,1],[20,1],[20,0]],{lake},{lake}]",
@@ -1340,7 +1323,7 @@ test "so are islands with a stray or a repeated hole, but not a smaller sound on
 test "a map that's centered on the antimeridian gets one string, however its region is written" {
   (west, east) = each((170.0, 190.0), (-190.0, -170.0), (170.0, -170.0), (-170.0, 170.0))
   ring: List<Point> = [at(west, 60.0), at(east, 60.0), at(east, 70.0), at(west, 70.0)]
-  expect report_for(multipolygon([ring])).contains("+proj=laea +lat_0=64.8001 +lon_0=180 ")
+  expect report_for(separate_polygons([ring])).contains("+proj=laea +lat_0=64.8001 +lon_0=180 ")
 }
 
 test "a closed ring that goes back and forth between two points is refused by name" with scenarios {
@@ -1355,7 +1338,7 @@ test "a closed ring that goes back and forth between two points is refused by na
 }
 
 test "a bow tie is refused, although it's far smaller than the least area" with scenarios {
-  input = multipolygon_json([
+  input = from_coordinates([
     "[[[0,40],[10,40],[10,50],[0,50],[0,40]]]",
     "[[[20,40],[20.001,40],[20,40.001],[20.001,40.001],[20,40]]]",
   ])
