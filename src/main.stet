@@ -24,12 +24,12 @@ data Options {
   min_area: Area?,        // leave out each polygon of under N square kilometers
 }
 
-type Keep = area | shape
-type Area = F64 where it.is_finite() and it >= 0.0, "must be a finite number, 0 or more"
+pub type Keep = area | shape
+pub type Area = F64 where it.is_finite() and it >= 0.0, "must be a finite number, 0 or more"
 
 Options is cli.Cli { file as "FILE", keep as "--keep", min_area as "--min-area N" }
 
-data Advice { report: Text, note: Text? }
+pub data Advice { report: Text, note: Text? }
 
 // It has all of the whole region's polygons, except any that the option leaves out.
 spec fn is_left_of(region: Region, whole: Region, min_area: Area?) -> Bool {
@@ -37,8 +37,12 @@ spec fn is_left_of(region: Region, whole: Region, min_area: Area?) -> Bool {
   identical(region.polygons, without_islets(whole.polygons, limit))
 }
 
-fn advise(source: [u8], keep: Keep = :area, compare: Bool = false, min_area: Area? = none) -> Advice
-    fails Refusal {
+pub fn advise(
+  source: [u8],
+  keep: Keep = :area,
+  compare: Bool = false,
+  min_area: Area? = none,
+) -> Advice fails Refusal {
   // The center, the scores and the ranges come from just the polygons that are left.
   claim before extent.measure(used) {
     any Region.new(_) returned whole { is_left_of(used, whole, min_area) }
