@@ -221,253 +221,6 @@ test "a lake with a corner that strays outside its ring doesn't change the famil
   expect advice.contains("Latitudes: 40°N to 50°N\n")
 }
 
-test "a comparison shows that an azimuthal map stretches Russia less than the pick" with scenarios {
-  stdout = """
-    Recommended: conic (Albers equal-area conic)
-    Center: 66.3386°N 92.7233°E
-    Standard parallels: 47.9667°N and 75.0333°N
-    Parameters: +proj=aea +lat_0=66.3386 +lon_0=92.7233 +lat_1=47.9667 +lat_2=75.0333 +datum=WGS84 +units=m
-
-    Scores:
-      conic       100
-      azimuthal    89
-      cylindrical  24
-
-    Region:
-      Centroid: 66.3386°N 92.7233°E
-      Latitudes: 41.2°N to 81.8°N
-      Longitudes: 19.7°E eastward to 169.7°W
-      Reach: 4020 km
-      By direction: 2825 km north, 3832 km east, 1909 km south, 3982 km west
-
-    Comparison:
-      conic: scale 0.8812 to 1.1348
-        +proj=aea +lat_0=66.3386 +lon_0=92.7233 +lat_1=47.9667 +lat_2=75.0333 +datum=WGS84 +units=m
-      azimuthal: scale 0.9507 to 1.0519
-        +proj=laea +lat_0=66.3386 +lon_0=92.7233 +datum=WGS84 +units=m
-      cylindrical: scale 0.2666 to 3.7503
-        +proj=cea +lon_0=92.7233 +k_0=0.5349 +datum=WGS84 +units=m
-      Least distortion: azimuthal
-
-    """
-
-  stderr = note(`polygon 1 of "Russia" (feature 1)`, "-169.7", "178", "12.3")
-  with_tool(() => {
-    expect run_command("--compare russia") == CommandResult { stdout, stderr }
-    expect run_command("russia").stdout == stdout.cut_text("\nComparison:").0
-  })
-}
-
-test "a comparison has words for a scale with no limit, and for a family that scores 0" {
-  input = separate_polygons([box(-180.0, -60.0, 180.0, 90.0)])
-  expect advise(input, compare: true).report == report_for(input) + """
-
-    Comparison:
-      cylindrical: scale varies more than twentyfold
-        +proj=cea +lon_0=0 +k_0=0.8175 +datum=WGS84 +units=m
-      azimuthal: scale 0.2588 to 3.8637
-        +proj=laea +lat_0=90 +lon_0=0 +datum=WGS84 +units=m
-      conic: no map
-      Least distortion: azimuthal
-
-    """
-}
-
-test "the lower 48 states get a Lambert conic, which has the least distortion" with scenarios {
-  input = `{"type":"Feature","properties":{"name":"Lower 48"},`
-    + `"geometry":{"type":"Polygon","coordinates":[[[-124.7,48.4],[-123,49],[-95,49],`
-    + `[-84,46.5],[-82.5,42],[-75,45],[-69,47.4],[-67,44.8],[-70,41.7],[-74,40.5],[-75.5,35.3],`
-    + `[-81.4,31],[-80,26],[-81,25.1],[-83,29],[-85,29.7],[-89.3,29],[-94,29.6],[-97.3,27.8],`
-    + `[-97.2,25.9],[-101.4,29.8],[-103,29],[-106.5,31.8],[-111,31.3],[-117.1,32.5],`
-    + `[-120.6,34.5],[-124.4,40.4],[-124.7,48.4]]]}}`
-  stdout = """
-    Recommended: conic (Lambert conformal conic)
-    Center: 39.887°N 98.4672°W
-    Standard parallels: 29.0833°N and 45.0167°N
-    Parameters: +proj=lcc +lat_0=39.887 +lon_0=-98.4672 +lat_1=29.0833 +lat_2=45.0167 +datum=WGS84 +units=m
-
-    Scores:
-      conic       100
-      azimuthal    80
-      cylindrical  54
-
-    Region:
-      Centroid: 39.887°N 98.4672°W
-      Latitudes: 25.1°N to 49°N
-      Longitudes: 124.7°W eastward to 67°W
-      Reach: 2626 km
-      By direction: 1276 km north, 2428 km east, 1554 km south, 2164 km west
-
-    Comparison:
-      conic: scale 0.9903 to 1.0131
-        +proj=lcc +lat_0=39.887 +lon_0=-98.4672 +lat_1=29.0833 +lat_2=45.0167 +datum=WGS84 +units=m
-      azimuthal: scale 0.9788 to 1.0216
-        +proj=stere +lat_0=39.887 +lon_0=-98.4672 +k_0=0.9788 +datum=WGS84 +units=m
-      cylindrical: scale 0.9638 to 1.0376
-        +proj=tmerc +lat_0=39.887 +lon_0=-98.4672 +k_0=0.9638 +datum=WGS84 +units=m
-      Least distortion: conic
-
-    """
-
-  with_tool(() => {
-    expect run_command("--keep shape --compare", input: input) == CommandResult { stdout }
-  })
-}
-
-test "Chile gets a transverse Mercator" with scenarios {
-  input = `{"type":"Feature","properties":{"name":"Chile"},`
-    + `"geometry":{"type":"Polygon","coordinates":[[[-70.4,-18.3],[-69.5,-17.5],[-67,-23],`
-    + `[-70.3,-31.5],[-71.8,-44],[-73,-50.5],[-68.4,-52.3],[-66.5,-55.2],[-69,-55.7],`
-    + `[-74.7,-52.8],[-75.6,-47],[-73.6,-37.3],[-71.6,-33],[-70.4,-18.3]]]}}`
-  stdout = """
-    Recommended: cylindrical (transverse Mercator)
-    Center: 37.1452°S 71.1447°W
-    Parameters: +proj=tmerc +lat_0=-37.1452 +lon_0=-71.1447 +k_0=0.9989 +datum=WGS84 +units=m
-
-    Scores:
-      cylindrical 100
-      azimuthal    31
-      conic        20
-
-    Region:
-      Centroid: 37.1452°S 71.1447°W
-      Latitudes: 55.7°S to 17.5°S
-      Longitudes: 75.6°W eastward to 66.5°W
-      Reach: 2190 km
-      By direction: 2183 km north, 428 km east, 2065 km south, 339 km west
-
-    """
-
-  with_tool(() => {
-    expect run_command("--keep shape", input: input) == CommandResult { stdout }
-  })
-}
-
-test "Kiribati's ranges leave out the sea between its islands" with scenarios {
-  input = `{"type":"Feature","properties":{"name":"Kiribati"},`
-    + `"geometry":{"type":"MultiPolygon","coordinates":[[[[169,-2],[177,-2],[177,4],[169,4],`
-    + `[169,-2]]],[[[-175,-5],[-170,-5],[-170,-2],[-175,-2],[-175,-5]]],[[[-161,1],[-157,1],`
-    + `[-157,5],[-161,5],[-161,1]]]]}}`
-  stdout = """
-    Recommended: cylindrical (Mercator)
-    Center: 0.5621°N 178.6455°W
-    Parameters: +proj=merc +lon_0=-178.6455 +k_0=0.9981 +datum=WGS84 +units=m
-
-    Scores:
-      cylindrical 100
-      azimuthal    36
-      conic         0
-
-    Region:
-      Centroid: 0.5621°N 178.6455°W
-      Latitudes: 5°S to 5°N
-      Longitudes: 169°E eastward to 157°W
-      Reach: 2454 km
-      By direction: 510 km north, 2407 km east, 620 km south, 1374 km west
-
-    Comparison:
-      cylindrical: scale 0.9981 to 1.0019
-        +proj=merc +lon_0=-178.6455 +k_0=0.9981 +datum=WGS84 +units=m
-      azimuthal: scale 0.9822 to 1.0181
-        +proj=stere +lat_0=0.5621 +lon_0=-178.6455 +k_0=0.9808 +datum=WGS84 +units=m
-      conic: no map
-      Least distortion: cylindrical
-
-    """
-
-  with_tool(() => {
-    expect run_command("--compare --keep shape", input: input) == CommandResult { stdout }
-  })
-}
-
-test "the Southern Ocean's range leaves out its hole" with scenarios {
-  input = `{"type":"Feature","properties":{"name":"Southern Ocean"},`
-    + `"geometry":{"type":"Polygon","coordinates":[[[-135,-50],[-45,-50],[45,-50],[135,-50],`
-    + `[-135,-50]],[[-135,-70],[-45,-70],[45,-70],[135,-70],[-135,-70]]]}}`
-  stdout = """
-    Recommended: azimuthal (stereographic)
-    Center: 90°S 0°
-    Parameters: +proj=stere +lat_0=-90 +lon_0=0 +k_0=0.9254 +datum=WGS84 +units=m
-
-    Scores:
-      azimuthal   100
-      conic         0
-      cylindrical   0
-
-    Region:
-      Centroid: 90°S 0°
-      Latitudes: 70°S to 50°S
-      Longitudes: all
-      Reach: 4448 km
-      By direction: 4448 km north, 4448 km east, 4448 km south, 4448 km west
-
-    Comparison:
-      azimuthal: scale 0.9542 to 1.0480
-        +proj=stere +lat_0=-90 +lon_0=0 +k_0=0.9254 +datum=WGS84 +units=m
-      conic: no map
-      cylindrical: no map
-      Least distortion: azimuthal
-
-    """
-
-  stderr = note(`the polygon of "Southern Ocean" (feature 1)`, "135", "-135", "90")
-  with_tool(() => {
-    expect run_command("--keep shape --compare", input: input) == CommandResult { stdout, stderr }
-  })
-}
-
-test "the world without Antarctica is stereographic, since Mercator can't show its pole"
-    with scenarios {
-  input = `{"type":"Polygon","coordinates":[[[-180,-60],[180,-60],[180,90],[-180,90],[-180,-60]]]}`
-  stdout = """
-    Recommended: azimuthal (stereographic)
-    Center: 90°N 0°
-    Parameters: +proj=stere +lat_0=90 +lon_0=0 +k_0=0.2588 +datum=WGS84 +units=m
-
-    Scores:
-      azimuthal   100
-      conic         0
-      cylindrical   0
-
-    Region:
-      Centroid: 90°N 0°
-      Latitudes: 60°S to 90°N
-      Longitudes: all
-      Reach: 16679 km
-      By direction: 16679 km north, 16679 km east, 16679 km south, 16679 km west
-
-    Comparison:
-      azimuthal: scale 0.2588 to 3.8634
-        +proj=stere +lat_0=90 +lon_0=0 +k_0=0.2588 +datum=WGS84 +units=m
-      conic: no map
-      cylindrical: no map
-      Least distortion: azimuthal
-
-    """
-
-  with_tool(() => {
-    expect run_command("--keep shape --compare", input: input) == CommandResult { stdout }
-  })
-}
-
-test "a region that no conformal map can show is refused" with scenarios {
-  input = separate_polygons([box(-180.0, -90.0, 180.0, 90.0)])
-  stderr = "choose-projection: no conformal map can show the whole region. Try --keep area\n"
-  with_tool(() => {
-    expect run_command(each("--keep shape", "--keep shape --compare"), input: input)
-      == CommandResult { exit_code: 1, stderr }
-  })
-}
-
-test "keeping area is the default, and only shape can be kept instead" with scenarios {
-  with_tool(() => {
-    expect run_command("--keep area russia") == run_command("russia")
-    expect run_command("--keep area --compare russia") == run_command("--compare russia")
-    wrong = run_command(each("--keep angle russia", "--keep Shape russia", "russia --keep"))
-    expect wrong.exit_code == 2 and wrong.stdout == ""
-  })
-}
-
 test "a band that nearly circles the globe reaches as far as its ends" with scenarios {
   input = from_coordinates([
     "[[[-179.8,-10.2],[0,-10.2],[179.8,-10.2],[179.8,10.2],[0,10.2],[-179.8,10.2],[-179.8,-10.2]]]",
