@@ -1,4 +1,5 @@
 // A polygon that's fit to measure: a ring, less its holes.
+import ./ground
 import ./mass { Mass, is_clearly_larger }
 import ./outline { Outline, Refusal, is_degenerate }
 import ./path { passes_latitudes }
@@ -96,7 +97,7 @@ pub fn Polygon.is_smaller_than(self, limit: F64) -> Bool {
 
   if @tangles == :none_found and square_kilometers(@mass().area) >= limit { return false }
   length = @outer.perimeter() + @holes.sum(hole => hole.perimeter())
-  not tangle.may_cover(@outer, @holes, limit / square_kilometers(1.0) - least_width * length)
+  not ground.may_cover(@outer, @holes, limit / square_kilometers(1.0) - least_width * length)
 }
 
 // Returns true if the pole is inside its ring, and no hole takes it out.

@@ -103,6 +103,13 @@ pub fn Ring.latitudes(self) -> (F64, F64) {
   (south, north)
 }
 
+// Returns the area of its bounds on a flat map, which is never less than their area on the unit
+// sphere.
+pub fn Ring.most_area(self) -> F64 {
+  (south, north) = @latitudes()
+  @longitudes().sum(span => span.width()).to_radians() * (north - south).to_radians()
+}
+
 // Returns the crossings of a meridian, in no particular order.
 pub fn Ring.crossings(self, longitude: F64) -> List<Crossing> {
   // The two ends of a path around the globe are only a whole turn apart to within rounding, so a
