@@ -14,9 +14,21 @@ fn Depth.cross(edit self, edge: Edge) {
   if edge.is_hole { @holes += step } else { @outer += step }
 }
 
-// A place surely isn't ground if it's outside every ring, or plainly in a hole of the outer one.
-pub fn Depth.may_be_ground(self) -> Bool {
-  not (@outer == 0 and @holes == 0) and not (@outer == 1 and @holes >= 1)
+// What a place is to a polygon. Any flaw may be ground, unless the place is plainly in a hole.
+pub table Place         | is_tangled: Bool | may_be_ground: Bool {
+  inside                | false            | true
+  outside               | false            | false
+  in_several_holes      | true             | false
+  in_loop_or_stray_hole | true             | true
+}
+
+pub fn Depth.place(self) -> Place {
+  match (@outer, @holes) {
+    (1, 0) => :inside
+    (0, 0) | (1, 1) => :outside
+    (1, holes) if holes > 1 => :in_several_holes
+    else => :in_loop_or_stray_hole
+  }
 }
 
 // The inside of its ring is on its left.

@@ -26,7 +26,7 @@ pub fn may_cover(outer: Ring, holes: [Ring], area: F64) -> Bool {
     least_size = unknown / F64(open.size) / 2.0
     for (cell, size) in take replace(edit open, []) {
       if cell.edges.is_empty() {
-        if cell.depth.may_be_ground() { ground += size }
+        if cell.depth.place().may_be_ground { ground += size }
       } else if size < least_size {
         open.push((cell, size))
       } else {

@@ -5,7 +5,7 @@
 // to follow them all. So a cell that's tiny beside the area found so far isn't cut again, and is
 // judged by one random point.
 import random
-import ./cell { Cell, Depth, whole_map }
+import ./cell { Cell, Place, whole_map }
 import ./ring { Ring }
 
 // Real coastlines often have tiny loops, which do no harm. Tangles of up to 1% of the rest of a
@@ -30,12 +30,8 @@ pub fn find(outer: Ring, holes: [Ring], least_area: F64) -> Tangles {
 // These are on the unit sphere.
 data Areas { sound: F64 = 0.0, tangled: F64 = 0.0 }
 
-fn Areas.add(edit self, depth: Depth, area: F64) {
-  match (depth.outer, depth.holes) {
-    (1, 0) => @sound += area
-    (0, 0) | (1, 1) => {}
-    else => @tangled += area
-  }
+fn Areas.add(edit self, place: Place, area: F64) {
+  if place.is_tangled { @tangled += area } else if place == :inside { @sound += area }
 }
 
 // Stops once more than enough is tangled.
@@ -45,10 +41,10 @@ fn measure(take world: Cell, enough: F64) -> Areas {
   while areas.tangled <= enough and cells.pop() is some(cell) {
     area = cell.area()
     if cell.edges.is_empty() {
-      areas.add(cell.depth, area)
+      areas.add(cell.depth.place(), area)
     } else if area * least_samples <= max(most_tangled_share * areas.sound, areas.tangled) {
       (point, weight) = cell.point_at(rng.float(), rng.float())
-      areas.add(cell.depth_at(point), weight)
+      areas.add(cell.depth_at(point).place(), weight)
     } else {
       (first, second) = cell.cut(edit rng)
       cells.push(first)
