@@ -4,7 +4,7 @@ import ./mass { Mass, is_clearly_larger }
 import ./outline { Outline, Refusal, is_degenerate }
 import ./path { passes_latitudes }
 import ./ring { Crossing, Ring }
-import ./sphere { Point, Pole, square_kilometers }
+import ./sphere { Point, Pole, square_kilometers, unit_sphere_area }
 import ./tangle { Tangles }
 
 // A polygon that's thinner than this on average, in radians, is a line with rounding errors. It's
@@ -15,7 +15,7 @@ pub type Polygon {
   pub readonly name: Text,
   pub readonly outer: Ring,
   pub readonly holes: List<Ring>,
-  tangles: Tangles = :none_found,
+  tangles: Tangles,
 }
 
 // The polygon has the outline's name, its outer ring and each of its holes.
@@ -37,19 +37,15 @@ pub fn Polygon.new(outline: Outline) -> Polygon {
     fail Refusal { name: outline.name, problem: :too_few_points }
   }
 
-  var polygon = Polygon {
-    name: outline.name,
-    outer: Ring(outline.outer),
-    holes: outline.holes.map(hole => Ring(hole)),
-  }
-
-  orient_belt(edit polygon.outer, edit polygon.holes)
-  least_area = least_width * polygon.outer.perimeter()
-  polygon.tangles = tangle.find(polygon.outer, polygon.holes, least_area)
-  if polygon.tangles == :too_large or polygon.has_distant_hole() {
+  var outer = Ring(outline.outer), holes = outline.holes.map(hole => Ring(hole))
+  orient_belt(edit outer, edit holes)
+  least_area = least_width * outer.perimeter()
+  tangles = tangle.find(outer, holes, least_area) catch _ {
     fail Refusal { name: outline.name, problem: :tangled }
   }
 
+  polygon = Polygon { name: outline.name, outer, holes, tangles }
+  if polygon.has_distant_hole() { fail Refusal { name: outline.name, problem: :tangled } }
   if polygon.mass().area <= least_area { fail Refusal { name: outline.name, problem: :no_area } }
 
   polygon
@@ -97,7 +93,7 @@ pub fn Polygon.is_smaller_than(self, limit: F64) -> Bool {
 
   if @tangles == :none_found and square_kilometers(@mass().area) >= limit { return false }
   length = @outer.perimeter() + @holes.sum(hole => hole.perimeter())
-  not ground.may_cover(@outer, @holes, limit / square_kilometers(1.0) - least_width * length)
+  not ground.may_cover(@outer, @holes, unit_sphere_area(limit) - least_width * length)
 }
 
 // Returns true if the pole is inside its ring, and no hole takes it out.

@@ -6,6 +6,7 @@ import extra/space
 pub const rounding_error = 1e-9
 
 pub const kilometers_per_degree = 111.195  // on a sphere with the Earth's mean radius
+const earth_radius = kilometers_per_degree * F64(1).to_degrees()
 
 // A longitude may pass 180, so that a line can carry on across the antimeridian.
 pub data Point { longitude: F64, latitude: F64 }
@@ -25,10 +26,10 @@ pub fn wrap_longitude(longitude: F64) -> F64 {
 }
 
 // Converts an area on the unit sphere.
-pub fn square_kilometers(area: F64) -> F64 {
-  radius = kilometers_per_degree * F64(1).to_degrees()
-  area * radius * radius
-}
+pub fn square_kilometers(area: F64) -> F64 { area * earth_radius * earth_radius }
+
+// Converts an area in square kilometers.
+pub fn unit_sphere_area(area: F64) -> F64 { area / (earth_radius * earth_radius) }
 
 // Rounding can put a sine a hair past 1.
 pub fn latitude_from_sine(sine: F64) -> F64 { sine.clamp(-1.0, 1.0).asin().to_degrees() }

@@ -16,14 +16,17 @@ const most_tangled_share = 0.025
 // unlucky ones to misjudge a polygon.
 const least_samples = 125.0
 
-pub type Tangles = none_found | slight | too_large
+// What a polygon may have and still be accepted.
+pub type Tangles = none_found | slight
+
+pub data TooTangled {}
 
 // In a polygon with less than the least area, what seems tangled may be all rounding error.
-pub fn find(outer: Ring, holes: [Ring], least_area: F64) -> Tangles {
+pub fn find(outer: Ring, holes: [Ring], least_area: F64) -> Tangles fails TooTangled {
   // The sound part is within the ring's bounds, so a scribble needn't be measured to its end.
   enough = most_tangled_share * max(outer.most_area(), least_area)
   areas = measure(whole_map(outer, holes), enough)
-  if areas.tangled > most_tangled_share * max(areas.sound, least_area) { return :too_large }
+  if areas.tangled > most_tangled_share * max(areas.sound, least_area) { fail TooTangled {} }
   if areas.tangled > least_area { :slight } else { :none_found }
 }
 
