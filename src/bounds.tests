@@ -1,4 +1,4 @@
-import ./shapes { AnyLongitude, at, box, circle, parallel, region_of, with_hole, with_holes }
+import ./shapes { AnyLongitude, Width, at, box, circle, parallel, region_of, with_hole, with_holes }
 
 test "a region that was split at the antimeridian is bounded in one piece" {
   bounds = Bounds.of(region_of([box(-180.0, 62.0, -165.0, 70.0), box(175.0, 60.0, 180.0, 68.0)]))
@@ -42,8 +42,6 @@ test "a region circles the globe if it leaves no gap, however narrow" {
     expect bounds.circles_globe() == (gap == 0.0)
   }
 }
-
-type Width = Int where 1 <= it <= 179
 
 test "the longitudes are the narrowest that hold every polygon" (
   first: (AnyLongitude, Width),

@@ -1,6 +1,6 @@
 import ./extent { measure }
 import ./proj { Proj }
-import ./shapes { AnyLongitude, at, box, parallel, region_of }
+import ./shapes { Patch, at, box, parallel, region_of }
 import ./sphere { Point }
 
 fn recommend_for(rings: [List<Point>]) -> Recommendation? {
@@ -64,18 +64,9 @@ test "a conic whose parallels are the same, or are rounded to the pole, is measu
   expect parameters_for([box(0.0, south, 60.0, south + 1e-6)]).ends_with(parallels)
 }
 
-type South = Int where -90 <= it <= 89
-type Height = Int where 1 <= it <= 180
-type Width = Int where 1 <= it <= 179
-data Patch { west: AnyLongitude, south: South, width: Width, height: Height }
-
-fn Patch.north(self) -> Int { min(@south + @height, 90) }
-
 test "whatever the region, a conformal map shows all of it" (first: Patch, others: List<Patch>) {
   patches = [first] + others.first_items(3)
-  found = recommend_for(patches.map(patch => {
-    box(F64(patch.west), F64(patch.south), F64(patch.west + patch.width), F64(patch.north()))
-  })) else return
+  found = recommend_for(patches.map(patch => patch.ring())) else return
 
   // A pole can't be drawn by stepping to each side of it, so this stops just short.
   points = patches.flat_map(

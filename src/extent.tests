@@ -2,7 +2,7 @@ import random
 import ./band { latitudes_about }
 import ./outline { Refusal }
 import ./shapes {
-  AnyLongitude, as_written, at, box, circle, distance, parallel, region_of, rewritten,
+  AnyLatitude, AnyLongitude, as_written, at, box, circle, distance, parallel, region_of, rewritten,
   search_offsets, travel, with_hole, with_holes,
 }
 
@@ -13,8 +13,6 @@ fn Reach.is_near(self, other: Reach, tolerance: F64) -> Bool {
     and @south.is_near(other.south, tolerance)
     and @west.is_near(other.west, tolerance)
 }
-
-type AnyLatitude = Int where -90 <= it <= 90
 
 test "a circle reaches its radius in every direction, wherever it is" (
   longitude: AnyLongitude,

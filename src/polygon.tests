@@ -1,6 +1,8 @@
 import math { pi }
 import ./region { Region }
-import ./shapes { AnyLongitude, as_written, at, box, parallel, region_of, with_hole, with_holes }
+import ./shapes {
+  AnyLongitude, South, as_written, at, box, parallel, region_of, with_hole, with_holes,
+}
 
 test "a box whose corners are out of order is refused" (longitude: AnyLongitude) {
   [a, b, c, d, _] = box(F64(longitude), 40.0, F64(longitude) + 10.0, 50.0) else panic("five points")
@@ -133,8 +135,6 @@ fn expect_area(region: Region, exact: F64, spare_share: F64) {
   expect not region.polygons[0].is_smaller_than(exact)
   expect region.polygons[0].is_smaller_than(exact * (1.0 + spare_share))
 }
-
-type South = Int where -90 <= it <= 89
 
 test "a box is judged by its exact area, at any size and place" (west: AnyLongitude, low: South) {
   for side in [1.0, 0.37, 0.01, 0.0001] {

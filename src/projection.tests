@@ -1,4 +1,4 @@
-import ./shapes { AnyLongitude, at, box, circle, parallel, region_of }
+import ./shapes { AnyLongitude, Patch, at, box, circle, parallel, region_of }
 
 fn recommend_for(rings: [List<Point>]) -> Recommendation { recommend(measure(region_of(rings))) }
 
@@ -52,18 +52,9 @@ test "a cylinder's scale keeps its digits in a tiny region near a pole" {
   expect cylindrical(extent, :normal).parameters().starts_with("+proj=cea +lon_0=85 +k_0={scale} ")
 }
 
-type South = Int where -90 <= it <= 89
-type Height = Int where 1 <= it <= 180
-type Width = Int where 1 <= it <= 179
-data Patch { west: AnyLongitude, south: South, width: Width, height: Height }
-
-fn Patch.north(self) -> Int { min(@south + @height, 90) }
-
 test "whatever the region, its projection is usable" (first: Patch, others: List<Patch>) {
   patches = [first] + others.first_items(3)
-  found = recommend_for(patches.map(patch => {
-    box(F64(patch.west), F64(patch.south), F64(patch.west + patch.width), F64(patch.north()))
-  }))
+  found = recommend_for(patches.map(patch => patch.ring()))
 
   expect found.pick.center.longitude.abs() <= 180.0 and found.pick.center.latitude.abs() <= 90.0
   expect found.ranking.candidates[0].score == 100

@@ -1,4 +1,4 @@
-import ./shapes { AnyLongitude, as_written, at, box, circle, distance, parallel }
+import ./shapes { AnyLatitude, AnyLongitude, as_written, at, box, circle, distance, parallel }
 
 fn Ring.centroid(self) -> Point { Point.from_vector(@mass.moment) }
 
@@ -11,7 +11,6 @@ test "an eighth of the globe has its known area and centroid, in either directio
   expect distance(ring.centroid(), at(45.0, 35.264389683)) < 1e-7
 }
 
-type AnyLatitude = Int where -90 <= it <= 90
 type Radius = Int where 1 <= it <= 80
 
 test "a circle's centroid is its center, wherever it is" (

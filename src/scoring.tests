@@ -1,7 +1,7 @@
 import ./extent { measure }
 import ./ranking { Family, Ranking }
 import ./region { Region }
-import ./shapes { AnyLongitude, at, box, circle, parallel, region_of, with_hole }
+import ./shapes { AnyLatitude, AnyLongitude, at, box, circle, parallel, region_of, with_hole }
 import ./sphere { Point }
 
 fn scores_of(region: Region) -> Scores { score(measure(region)) else panic("expected a fit") }
@@ -15,7 +15,6 @@ fn strip(longitude: Int, latitude: Int, height: F64, stretch: F64) -> Region {
   region_of([box(x - half_width, y - height / 2.0, x + half_width, y + height / 2.0)])
 }
 
-type AnyLatitude = Int where -90 <= it <= 90
 type MiddleLatitude = Int where 16 <= it <= 65
 type LowLatitude = Int where -14 <= it <= 14
 type Stretch = Int where 2 <= it <= 7

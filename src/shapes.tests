@@ -5,6 +5,12 @@ import ./region { Region }
 import ./sphere { Point }
 
 pub type AnyLongitude = Int where -180 <= it <= 180
+pub type AnyLatitude = Int where -90 <= it <= 90
+
+// These are for a box, which has room to its north and is under half a turn wide.
+pub type South = Int where -90 <= it <= 89
+pub type Height = Int where 1 <= it <= 180
+pub type Width = Int where 1 <= it <= 179
 
 pub fn at(longitude: F64, latitude: F64) -> Point { Point { longitude, latitude } }
 
@@ -16,6 +22,15 @@ pub fn as_written(longitude: F64) -> F64 {
 pub fn box(west: F64, south: F64, east: F64, north: F64) -> List<Point> {
   (left, right) = (as_written(west), as_written(east))
   [at(left, south), at(right, south), at(right, north), at(left, north), at(left, south)]
+}
+
+// A box of whole degrees, for a test to generate. It stops at the north pole.
+pub data Patch { west: AnyLongitude, south: South, width: Width, height: Height }
+
+pub fn Patch.north(self) -> Int { min(@south + @height, 90) }
+
+pub fn Patch.ring(self) -> List<Point> {
+  box(F64(@west), F64(@south), F64(@west + @width), F64(@north()))
 }
 
 // A ring around the globe.

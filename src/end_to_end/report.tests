@@ -1,13 +1,13 @@
 // What the report says about the candidates, the center, the bounds and the reach.
 import server/scenarios { CommandResult, run_command }
 import /src/main { report_for, with_tool }
-import /src/shapes { AnyLongitude, at, box }
+import /src/shapes { AnyLongitude, Width, at, box }
 import /src/sphere { Point }
 import ./inputs { from_coordinates, polygon_with_holes, separate_polygons }
 
-type South = Int where -90 <= it <= 50
-type Height = Int where 1 <= it <= 40
-type Width = Int where 1 <= it <= 179
+// Together, these never pass the north pole.
+type LowSouth = Int where -90 <= it <= 50
+type LowHeight = Int where 1 <= it <= 40
 
 // Reads a latitude as it's printed, such as 12.5°S.
 fn printed_latitude(text: Str) -> F64 {
@@ -18,9 +18,9 @@ fn printed_latitude(text: Str) -> F64 {
 
 test "what's printed keeps the rules about candidates and parallels" (
   west: AnyLongitude,
-  south: South,
+  south: LowSouth,
   width: Width,
-  height: Height,
+  height: LowHeight,
 ) {
   corners = box(F64(west), F64(south), F64(west + width), F64(south + height))
   ring = corners.map(corner => "[{corner.longitude},{corner.latitude}]").join(",")
