@@ -1,6 +1,6 @@
 import random
 import ./region { Region }
-import ./shapes { at, box, distance, parallel, region_of, with_hole, with_holes }
+import ./shapes { at, box, distance, parallel, region_of, with_hole, with_holes, zoom }
 
 // Expects the polygon to be between these distances from the pole.
 fn expect_distances(pole: Point, region: Region, nearest: F64, farthest: F64) {
@@ -69,19 +69,10 @@ test "a meridian is an edge from the foot of its seam on" {
   expect_distances(at(-179.0, 72.0), belt, beside, 68.0)
 }
 
-// Returns the least distance to an edge, times a sign, by ever finer searches.
-fn search_edge(pole: Point, start: Point, end: Point, sign: F64) -> F64 {
-  var middle = 0.5, step = 0.002, least = 0.0
-  for _ in 0..3 {
-    tries = List.filled_by(501, index => (middle + F64(index - 250) * step).clamp(0.0, 1.0))
-    distances = tries.map(fraction => sign * distance(pole, start.toward(end, fraction)))
-    best = distances.find_min_by(found => found) else panic("expected a try")
-    middle = tries[best]
-    least = distances[best]
-    step /= 250.0
-  }
-
-  least
+// Returns the least distance to an edge, times a sign.
+fn least_distance(pole: Point, start: Point, end: Point, sign: F64) -> F64 {
+  best = zoom(0.0, 1.0, fraction => -sign * distance(pole, start.toward(end, fraction)), steps: 500)
+  sign * distance(pole, start.toward(end, best))
 }
 
 test "a triangle's limits are the ones that a search of its edges finds" (seed: u64) {
@@ -93,7 +84,8 @@ test "a triangle's limits are the ones that a search of its edges finds" (seed: 
   for pole in [at(west + size / 2.0, south + size / 2.0), at(360.0 * rng.float(), 0.0)] {
     [nearest, farthest] = [(pole, 1.0), (pole.antipode(), -1.0)].map(((end, sign)) => {
       if is_in_triangle(end, corners) { return 90.0 - sign * 90.0 }
-      edges = List.filled_by(3, at => search_edge(pole, corners[at], corners[(at + 1) % 3], sign))
+      edges =
+        List.filled_by(3, at => least_distance(pole, corners[at], corners[(at + 1) % 3], sign))
       sign * (edges.min() else panic("expected three edges"))
     }) else panic("expected two limits")
 

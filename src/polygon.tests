@@ -1,7 +1,7 @@
 import math { pi }
 import ./region { Region }
 import ./shapes {
-  AnyLongitude, South, as_written, at, box, parallel, region_of, with_hole, with_holes,
+  AnyLongitude, South, as_written, at, box, parallel, region_of, with_hole, with_holes, zone_area,
 }
 
 test "a box whose corners are out of order is refused" (longitude: AnyLongitude) {
@@ -124,14 +124,10 @@ test "a hole that's the same parallel as its ring leaves no area" (start: Tenths
 
 const earth_radius = 111.195 * 180.0 / pi
 
-// Returns the square kilometers between two parallels, over this many degrees of longitude.
-fn zone_area(south: F64, north: F64, width: F64) -> F64 {
-  (middle, half) = ((south + north).to_radians() / 2.0, (north - south).to_radians() / 2.0)
-  earth_radius.powi(2) * width.to_radians() * 2.0 * middle.cos() * half.sin()
-}
-
-// It isn't smaller than its exact area, but is smaller than that and a little more.
-fn expect_area(region: Region, exact: F64, spare_share: F64) {
+// It isn't smaller than its exact area on the unit sphere, but is smaller than that and a little
+// more.
+fn expect_area(region: Region, area: F64, spare_share: F64) {
+  exact = area * earth_radius.powi(2)
   expect not region.polygons[0].is_smaller_than(exact)
   expect region.polygons[0].is_smaller_than(exact * (1.0 + spare_share))
 }
@@ -153,7 +149,7 @@ test "a box is judged by its exact area, at any size and place" (west: AnyLongit
 test "a triangle is judged by its exact area, although its slanted edge is measured in pieces" {
   (south, side) = (F64(each(-89..89)), each(0.5, 1.0))
   (base, arc) = (south.to_radians(), side.to_radians())
-  exact = earth_radius.powi(2) * (base.cos() * (1.0 - arc.cos()) - base.sin() * (arc - arc.sin()))
+  exact = base.cos() * (1.0 - arc.cos()) - base.sin() * (arc - arc.sin())
   triangle: List<Point> = [at(0.0, south), at(side, south), at(0.0, south + side)]
   expect_area(region_of([triangle]), exact, 1e-6)
 }
@@ -168,7 +164,7 @@ test "a cap, a belt and the whole globe are judged by their exact areas" {
   cap = each(parallel(-89.0), box(-180.0, 89.0, 180.0, 90.0))
   expect_area(region_of([cap]), zone_area(89.0, 90.0, 360.0), 1e-8)
   expect_area(with_hole(parallel(-10.0), parallel(20.0)), zone_area(-10.0, 20.0, 360.0), 1e-8)
-  expect_area(region_of([box(-180.0, -90.0, 180.0, 90.0)]), 4.0 * pi * earth_radius.powi(2), 1e-8)
+  expect_area(region_of([box(-180.0, -90.0, 180.0, 90.0)]), 4.0 * pi, 1e-8)
 }
 
 test "a hole around the other pole doesn't turn a sector inside out" {

@@ -1,4 +1,6 @@
-import ./shapes { AnyLatitude, AnyLongitude, as_written, at, box, circle, distance, parallel }
+import ./shapes {
+  AnyLatitude, AnyLongitude, as_written, at, box, circle, distance, parallel, zone_area,
+}
 
 fn Ring.centroid(self) -> Point { Point.from_vector(@mass.moment) }
 
@@ -106,15 +108,13 @@ fn ring_of(corners: [(F64, F64)]) -> Ring {
   Ring(corners.map(((longitude, latitude)) => at(longitude, latitude)))
 }
 
-fn belt_area(south: F64, north: F64) -> F64 { cap_area(90.0 - south) - cap_area(90.0 - north) }
-
 test "a box around the world may be thin, and have corners along its sides" {
   north = each(60.001, 60.009, 60.011, 70.0, 90.0)
   south_side: List<(F64, F64)> =
     each([(-180.0, 60.0), (180.0, 60.0)], [(-180.0, 60.0), (0.0, 60.0), (180.0, 60.0)])
   east_side: List<(F64, F64)> = each([], [(180.0, north - 0.0005)])
   ring = ring_of(south_side + east_side + [(180.0, north), (-180.0, north)])
-  expect ring.pole is none and ring.mass.area.is_near(belt_area(60.0, north), 1e-9)
+  expect ring.pole is none and ring.mass.area.is_near(zone_area(60.0, north), 1e-9)
 }
 
 test "a box around the world may overshoot at a corner" {
@@ -122,7 +122,7 @@ test "a box around the world may overshoot at a corner" {
   (index, longitude, latitude) =
     each((2, 180.0, -20.001), (2, 180.0, 20.001), (4, -180.0, 20.001), (4, -180.0, -20.001))
   corners.insert(index, at(longitude, latitude))
-  expect Ring(corners).mass.area.is_near(belt_area(-20.0, 20.0), 1e-9)
+  expect Ring(corners).mass.area.is_near(zone_area(-20.0, 20.0), 1e-9)
 }
 
 test "two runs along the antimeridian are spurs up to 0.01°, and then a belt's sides" {
@@ -144,8 +144,8 @@ test "two runs along the antimeridian are spurs up to 0.01°, and then a belt's 
     (180.0, 70.0),
     (170.0, 70.0),
   ]
-  notch = belt_area(60.0, 70.0) / 12.0
-  expected = if run < 0.01 { notch } else { belt_area(south, north) - notch }
+  notch = zone_area(60.0, 70.0) / 12.0
+  expected = if run < 0.01 { notch } else { zone_area(south, north) - notch }
   expect ring_of(southern[..] + northern).mass.area.is_near(expected, 1e-9)
 }
 

@@ -71,6 +71,12 @@ pub fn bearing(from: Point, to: Point) -> F64 {
   (east.sin() * end.cos()).atan2(northward).to_degrees()
 }
 
+// Returns the area between two parallels on the unit sphere, over this many degrees of longitude.
+pub fn zone_area(south: F64, north: F64, width: F64 = 360.0) -> F64 {
+  (middle, half) = ((south + north).to_radians() / 2.0, (north - south).to_radians() / 2.0)
+  width.to_radians() * 2.0 * middle.cos() * half.sin()
+}
+
 // Returns the same ring in either direction, from any corner.
 pub fn rewritten(ring: [Point], edit rng: random.Rng) -> List<Point> {
   first = rng.below(ring.size)
@@ -99,14 +105,15 @@ pub fn offsets(center: Point, point: Point) -> List<F64> {
   [length, north, east, -north, -east]
 }
 
-// Returns where a function is greatest between two fractions, by ever finer searches.
-fn zoom(from: F64, to: F64, height: fn(F64) -> F64) -> F64 {
+// Returns where a function is greatest between two fractions, by ever finer searches. If it may
+// have several peaks, it needs enough steps to tell them apart.
+pub fn zoom(from: F64, to: F64, height: fn(F64) -> F64, steps: Int = 6) -> F64 {
   var low = from, high = to
   while high - low > 1e-12 {
-    tries = List.filled_by(7, sixth => low + (high - low) * F64(sixth) / 6.0)
+    tries = List.filled_by(steps + 1, step => low + (high - low) * F64(step) / F64(steps))
     best = tries.find_max_by(height) else panic("expected a try")
     low = tries[max(best - 1, 0)]
-    high = tries[min(best + 1, 6)]
+    high = tries[min(best + 1, steps)]
   }
 
   low
