@@ -1,10 +1,11 @@
 #!/usr/bin/env python3
 """Runs the built program on regions as detailed as a national coastline file."""
 import json
-import math
 import os
 import random
 import subprocess
+
+from coasts import coastline, shake
 
 
 def run(geometry, *options):
@@ -22,21 +23,13 @@ def wrap(longitude):
     return (longitude + 180) % 360 - 180
 
 
-def coastline(count):
-    """A ragged oval on the antimeridian, stretched east to west."""
-    for index in range(count):
-        angle = math.tau * index / count
-        radius = 1 + 0.01 * math.cos(2000 * angle)
-        yield [wrap(180 + 30 * radius * math.cos(angle)), 45 + 5 * radius * math.sin(angle)]
-
-
 def island(column, row):
     west, south = 170 + column * 0.05, -2.5 + row * 0.05
     east, north = west + 0.02, south + 0.02
     return [[[wrap(west), south], [wrap(east), south], [wrap(east), north], [wrap(west), north]]]
 
 
-coast = list(coastline(1_000_000))
+coast = [[wrap(x), y] for x, y in coastline(1_000_000)]
 result = run(polygon(coast))
 assert result.returncode == 0, result
 assert result.stderr.startswith("choose-projection: note: "), result
@@ -49,9 +42,9 @@ assert result.returncode == 0, result
 assert result.stdout.startswith("Recommended: conic (Lambert conformal conic)"), result
 assert result.stdout.endswith("  Least distortion: conic\n"), result
 
-# Shaking each point makes millions of tiny loops, which are still under 1% of the area.
+# The loops that shaking makes are still under 1% of the area.
 rng = random.Random(1)
-shaken = [[x + rng.uniform(-0.005, 0.005), y + rng.uniform(-0.005, 0.005)] for x, y in coast]
+shaken = shake(coast, rng)
 result = run(polygon(shaken))
 assert result.returncode == 0 and result.stdout.startswith("Recommended: conic"), result
 

@@ -1,10 +1,11 @@
 #!/usr/bin/env python3
 """Runs the built program on detailed polygons whose areas are very near --min-area."""
 import json
-import math
 import os
 import random
 import subprocess
+
+from coasts import coastline, shake
 
 
 def is_kept(ring, min_area):
@@ -18,21 +19,13 @@ def is_kept(ring, min_area):
     return False
 
 
-def coastline(count):
-    """A ragged oval across the antimeridian."""
-    for index in range(count):
-        angle = math.tau * index / count
-        radius = 1 + 0.01 * math.cos(2000 * angle)
-        yield [180 + 30 * radius * math.cos(angle), 45 + 5 * radius * math.sin(angle)]
-
-
 # It has 4,116,278.76 square kilometers, so nearly all of it has to be followed to leave it out.
 coast = list(coastline(1_000_000))
 assert not is_kept(coast, 4_116_279)
 
-# Shaking each point makes millions of tiny loops. They may be ground, and add up to over 2,000.
+# The loops that shaking makes may be ground, and add up to over 2,000.
 rng = random.Random(1)
-shaken = [[x + rng.uniform(-0.005, 0.005), y + rng.uniform(-0.005, 0.005)] for x, y in coast]
+shaken = shake(coast, rng)
 assert is_kept(shaken, 4_118_000)
 
 # This box has 1,230,165 square kilometers, and a knot with too many crossings to follow. So it's
