@@ -17,8 +17,8 @@ pub fn latitudes_about(pole: Point, polygon: Polygon) -> (F64, F64) {
 }
 
 fn greatest_height(pole: Point, polygon: Polygon, on_outer_ring: F64) -> F64 {
-  if not polygon.encloses(pole) { return on_outer_ring }
-  if polygon.contains(pole) { return 1.0 }
+  if not polygon.outer_ring_encloses(pole) { return on_outer_ring }
+  if polygon.covers_point(pole) { return 1.0 }
 
   // The pole is in a hole, so that hole's edge is the highest. The outer ring may pass through the
   // hole where it's no edge at all, as the sides of a belt do.

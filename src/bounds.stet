@@ -17,15 +17,16 @@ pub spec fn lies_between(ring: Ring, south: F64, north: F64) -> Bool {
 
 // The pole is inside its ring, and no hole takes it out.
 pub spec fn surrounds(polygon: Polygon, pole: Pole) -> Bool {
-  polygon.outer.holds(pole) and every hole in polygon.holes { not hole.holds(pole) }
+  polygon.outer.surrounds_pole(pole)
+    and every hole in polygon.holes { not hole.surrounds_pole(pole) }
 }
 
 // A hole that takes out a pole is the polygon's edge on that side, as in a belt.
 spec fn edge_lies_between(hole: Ring, south: F64, north: F64) -> Bool {
   every point in hole.path {
     if not hole.is_on_polar_seam(point) {
-      not (hole.holds(:south) and point.latitude < south)
-        and not (hole.holds(:north) and point.latitude > north)
+      not (hole.surrounds_pole(:south) and point.latitude < south)
+        and not (hole.surrounds_pole(:north) and point.latitude > north)
     }
   }
 }
@@ -47,7 +48,7 @@ spec fn has_corner_at(ring: Ring, latitude: F64) -> Bool {
 // takes the pole out, as in a belt.
 pub spec fn touches(polygon: Polygon, pole: Pole, latitude: F64) -> Bool {
   has_corner_at(polygon.outer, latitude)
-    or any hole in polygon.holes { hole.holds(pole) and has_corner_at(hole, latitude) }
+    or any hole in polygon.holes { hole.surrounds_pole(pole) and has_corner_at(hole, latitude) }
     or (surrounds(polygon, pole) and latitude == pole.latitude)
 }
 
@@ -88,12 +89,12 @@ pub fn latitudes_of(polygon: Polygon) -> (F64, F64) {
     invariant every done in polygon.holes[..at] { edge_lies_between(done, south, north) }
 
     (low, high) = corner_latitudes(hole)
-    if hole.holds(:south) { south = min(south, low) }
-    if hole.holds(:north) { north = max(north, high) }
+    if hole.surrounds_pole(:south) { south = min(south, low) }
+    if hole.surrounds_pole(:north) { north = max(north, high) }
   }
 
-  if polygon.holds(:south) { south = min(south, -90.0) }
-  if polygon.holds(:north) { north = max(north, 90.0) }
+  if polygon.surrounds_pole(:south) { south = min(south, -90.0) }
+  if polygon.surrounds_pole(:north) { north = max(north, 90.0) }
   (south, north)
 }
 

@@ -17,7 +17,7 @@ pub spec fn shows_all(offer: Offer, region: Region) -> Bool {
         | :mercator(scale)
         | :transverse_mercator(scale)
       and scale == 0)
-    and distortion.range(region, with_scale(offer, 1)) is some(range)
+    and distortion.range(region, to_conformal(offer, 1)) is some(range)
     and 0.0 < range.least
     and range.greatest <= 20.0 * range.least
 }
@@ -80,15 +80,16 @@ fn in_place_of(equal_area: Offer, region: Region) -> Offer? {
       and offer.projection.parallels() == equal_area.projection.parallels()
   }
 
-  range = try distortion.range(region, with_scale(equal_area, 1))
+  range = try distortion.range(region, to_conformal(equal_area, 1))
 
   // This shares out the error. Very near a pole, a Mercator's is printed as 0, which shows nothing.
   scale = rounded(1.0 / (range.least * range.greatest).sqrt())
-  if scale == 0 { none } else { with_scale(equal_area, scale) }
+  if scale == 0 { none } else { to_conformal(equal_area, scale) }
 }
 
-// Returns the conformal map with the same center. A conic has its parallels in place of a scale.
-fn with_scale(offer: Offer, scale: Rounded) -> Offer {
+// Returns the same family's conformal map, with the same center and this scale. A conic has its
+// parallels in place of a scale.
+fn to_conformal(offer: Offer, scale: Rounded) -> Offer {
   conformal: Projection = match offer.projection {
     :lambert_azimuthal | :stereographic(_) => :stereographic(scale)
     :albers(parallels) | :lambert_conic(parallels) => :lambert_conic(parallels)

@@ -53,7 +53,7 @@ pub spec fn falls_short(reach: Reach, other: Reach) -> Bool {
 // The reach goes as far as the polygon's outer ring does, in every direction. If that ring encloses
 // the center's antipode, it goes as far as each hole does instead.
 pub spec fn takes_in(reach: Reach, center: Point, polygon: Polygon) -> Bool {
-  if polygon.encloses(center.antipode()) {
+  if polygon.outer_ring_encloses(center.antipode()) {
     every hole in polygon.holes { not falls_short(reach, ring_reach(center, hole)) }
   } else {
     not falls_short(reach, ring_reach(center, polygon.outer))
@@ -79,7 +79,7 @@ pub fn measure(region: Region) -> Extent {
     polygon_lies_between(polygon, result.bounds.south, result.bounds.north)
   }
 
-  claim if holds_antipode(region, result.center) {
+  claim if covers_antipode(region, result.center) {
     result.reach == Reach.uniform(180.0)
   } else {
     every polygon in region.polygons { takes_in(result.reach, result.center, polygon) }
@@ -96,19 +96,19 @@ pub fn measure(region: Region) -> Extent {
   Extent { bounds, center, has_centroid: centroid is not none, reach: reach_from(center, region) }
 }
 
-pub spec fn holds_antipode(region: Region, center: Point) -> Bool {
-  any polygon in region.polygons { polygon.contains(center.antipode()) }
+pub spec fn covers_antipode(region: Region, center: Point) -> Bool {
+  any polygon in region.polygons { polygon.covers_point(center.antipode()) }
 }
 
 fn reach_from(center: Point, region: Region) -> Reach {
-  claim if holds_antipode(region, center) {
+  claim if covers_antipode(region, center) {
     result == Reach.uniform(180.0)
   } else {
     every polygon in region.polygons { takes_in(result, center, polygon) }
   }
 
   // The farthest points are on the edges, unless the far side of the globe is inside the region.
-  if region.polygons.any(polygon => polygon.contains(center.antipode())) {
+  if region.polygons.any(polygon => polygon.covers_point(center.antipode())) {
     return Reach.uniform(180.0)
   }
 
@@ -125,7 +125,7 @@ fn reach_from(center: Point, region: Region) -> Reach {
 fn polygon_reach(center: Point, polygon: Polygon) -> Reach {
   claim takes_in(result, center, polygon)
 
-  if not polygon.encloses(center.antipode()) { return ring_reach(center, polygon.outer) }
+  if not polygon.outer_ring_encloses(center.antipode()) { return ring_reach(center, polygon.outer) }
 
   // The far side of the globe is in a hole, so that hole's edge is around all the rest. The outer
   // ring may pass through the hole where it's no edge at all, as the sides of a belt do.

@@ -10,7 +10,7 @@ import ./sphere { Pole }
 // side of the equator.
 pub spec fn is_polar_region(region: Region, pole: Pole) -> Bool {
   any polygon in region.polygons {
-    every hole in polygon.holes { not hole.holds(pole) }
+    every hole in polygon.holes { not hole.surrounds_pole(pole) }
       and (polygon.outer.pole == pole
         or any point in polygon.outer.path { point.latitude == pole.latitude })
   }

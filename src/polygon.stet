@@ -96,9 +96,10 @@ pub fn Polygon.is_smaller_than(self, limit: F64) -> Bool {
   not ground.may_cover(@outer, @holes, unit_sphere_area(limit) - least_width * length)
 }
 
-// Returns true if the pole is inside its ring, and no hole takes it out.
-pub fn Polygon.holds(self, pole: Pole) -> Bool {
-  @outer.holds(pole) and not @holes.any(hole => hole.holds(pole))
+// Returns true if the pole is inside its ring, and no hole takes it out. Touching the pole, as a
+// sector does, isn't enough.
+pub fn Polygon.surrounds_pole(self, pole: Pole) -> Bool {
+  @outer.surrounds_pole(pole) and not @holes.any(hole => hole.surrounds_pole(pole))
 }
 
 // A stretch of a meridian between two crossings. In a sound polygon, the depth is 1 inside and 0
@@ -134,12 +135,13 @@ fn has_latitude(sections: [Section], latitude: F64) -> Bool {
   sections.any(section => section.depth > 0.0 and section.south <= latitude <= section.north)
 }
 
-pub fn Polygon.contains(self, point: Point) -> Bool {
+// Returns true if the point is inside its ring, and no hole takes it out.
+pub fn Polygon.covers_point(self, point: Point) -> Bool {
   has_latitude(@sections(point.longitude), point.latitude)
 }
 
 // Returns true if the point is in the polygon, or in one of its holes.
-pub fn Polygon.encloses(self, point: Point) -> Bool {
+pub fn Polygon.outer_ring_encloses(self, point: Point) -> Bool {
   has_latitude(sections_between(@outer.crossings(point.longitude)), point.latitude)
 }
 

@@ -70,8 +70,9 @@ test "up to 1% of a polygon may be tangled, wherever that is" {
 test "a cap contains its own side and its pole, in whichever direction it's written" {
   side = each(1.0, -1.0)
   cap = region_of([each(parallel(side * 60.0), parallel(side * 60.0).reversed())]).polygons[0]
-  expect cap.contains(at(10.0, side * 70.0)) and cap.contains(at(10.0, side * 90.0))
-  expect not cap.contains(at(10.0, side * 50.0)) and not cap.contains(at(10.0, side * -90.0))
+  expect cap.covers_point(at(10.0, side * 70.0)) and cap.covers_point(at(10.0, side * 90.0))
+  expect not cap.covers_point(at(10.0, side * 50.0))
+    and not cap.covers_point(at(10.0, side * -90.0))
 }
 
 test "a belt is accepted when its hole begins opposite its ring" {

@@ -54,7 +54,7 @@ pub fn Ring.around(self, pole: Pole) -> Ring {
 }
 
 // Returns true if the pole is inside it, whether it goes around the pole or has a seam there.
-pub fn Ring.holds(self, pole: Pole) -> Bool {
+pub fn Ring.surrounds_pole(self, pole: Pole) -> Bool {
   @pole == pole or seam.taking_in(@seams, pole) is not none
 }
 
