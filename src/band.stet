@@ -20,8 +20,9 @@ fn greatest_height(pole: Point, polygon: Polygon, on_outer_ring: F64) -> F64 {
   if not polygon.outer_ring_encloses(pole) { return on_outer_ring }
   if polygon.covers_point(pole) { return 1.0 }
 
-  // The pole is in a hole, so that hole's edge is the highest. The outer ring may pass through the
-  // hole where it's no edge at all, as the sides of a belt do.
+  // The pole is in a hole, so the nearest ground is on that hole's edge. The outer ring could only
+  // be higher by passing through the hole, as it does if the hole strays outside it, or lies across
+  // a slanted cut, which isn't a seam.
   var greatest = -1.0
   for hole in polygon.holes {
     greatest = max(greatest, edge_heights(pole.to_vector(), hole).high)

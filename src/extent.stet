@@ -127,8 +127,9 @@ fn polygon_reach(center: Point, polygon: Polygon) -> Reach {
 
   if not polygon.outer_ring_encloses(center.antipode()) { return ring_reach(center, polygon.outer) }
 
-  // The far side of the globe is in a hole, so that hole's edge is around all the rest. The outer
-  // ring may pass through the hole where it's no edge at all, as the sides of a belt do.
+  // The far side of the globe is in a hole, so on the map that hole's edge is around all the rest.
+  // The outer ring could only reach farther by passing through the hole, where there's no ground.
+  // It does so if the hole strays outside it, or lies across a slanted cut, which isn't a seam.
   var reach = Reach.uniform(0.0)
   for at, hole in polygon.holes {
     invariant every done in polygon.holes[..at] { not falls_short(reach, ring_reach(center, done)) }
