@@ -31,10 +31,15 @@ Options is cli.Cli { file as "FILE", keep as "--keep", min_area as "--min-area N
 
 pub data Advice { report: Text, note: Text? }
 
-// It has all of the whole region's polygons, except any that the option leaves out.
-spec fn is_left_of(region: Region, whole: Region, min_area: Area?) -> Bool {
-  limit = min_area else return identical(region.polygons, whole.polygons)
-  identical(region.polygons, without_islets(whole.polygons, limit))
+// It has all the polygons of the region that was read, except any that the option leaves out.
+spec fn is_what_is_left(region: Region, min_area: Area?) -> Bool {
+  any Region.new(_) returned whole {
+    if min_area is some(limit) {
+      identical(region.polygons, without_islets(whole.polygons, limit))
+    } else {
+      identical(region.polygons, whole.polygons)
+    }
+  }
 }
 
 pub fn advise(
@@ -44,17 +49,9 @@ pub fn advise(
   min_area: Area? = none,
 ) -> Advice fails Refusal {
   // The center, the scores and the ranges come from just the polygons that are left.
-  claim before extent.measure(used) {
-    any Region.new(_) returned whole { is_left_of(used, whole, min_area) }
-  }
-
-  claim before conformal.recommend(used, _) {
-    any Region.new(_) returned whole { is_left_of(used, whole, min_area) }
-  }
-
-  claim before comparison.rows(used, _) {
-    any Region.new(_) returned whole { is_left_of(used, whole, min_area) }
-  }
+  claim before extent.measure(used) { is_what_is_left(used, min_area) }
+  claim before conformal.recommend(used, _) { is_what_is_left(used, min_area) }
+  claim before comparison.rows(used, _) { is_what_is_left(used, min_area) }
 
   outlines = geojson.read(source)
   var region = Region(outlines)
