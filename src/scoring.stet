@@ -90,42 +90,24 @@ fn fits_left(extent: Extent, ruled_out: RuledOut) -> Fits {
   }
 }
 
+// The best fit scores 100, one that's clearly less doesn't, and a third of the best scores 33.
+spec fn follows_fits(scores: Scores, azimuthal: F64, conic: F64, cylindrical: F64) -> Bool {
+  (if conic <= azimuthal and cylindrical <= azimuthal { scores.azimuthal == 100 })
+    and (if is_clearly_less(azimuthal, conic) and cylindrical <= conic {
+      scores.conic == 100 and scores.azimuthal < 100
+    })
+    and (if is_clearly_less(azimuthal, cylindrical) and is_clearly_less(conic, cylindrical) {
+      scores.cylindrical == 100 and scores.azimuthal < 100 and scores.conic < 100
+    })
+    and (if is_clearly_less(conic, cylindrical) {
+      scores.conic < 100 and (scores.azimuthal == 100 or scores.cylindrical == 100)
+    })
+    and (if is_at_least_a_third(cylindrical, max(azimuthal, conic)) { scores.cylindrical >= 33 })
+}
+
 fn percentages(azimuthal: F64, conic: F64, cylindrical: F64) -> Scores? {
-  spec are_usual = is_usual(azimuthal)
-    and is_usual(conic)
-    and is_usual(cylindrical)
-    and (azimuthal >= 1e-3 or conic >= 1e-3 or cylindrical >= 1e-3)
-  claim if are_usual { result is not none }
-  claim if result is some(scores)
-      and are_usual
-      and conic <= azimuthal
-      and cylindrical <= azimuthal {
-    scores.azimuthal == 100
-  }
-
-  claim if result is some(scores)
-      and are_usual
-      and is_clearly_less(azimuthal, conic)
-      and cylindrical <= conic {
-    scores.conic == 100 and scores.azimuthal < 100
-  }
-
-  claim if result is some(scores)
-      and are_usual
-      and is_clearly_less(azimuthal, cylindrical)
-      and is_clearly_less(conic, cylindrical) {
-    scores.cylindrical == 100 and scores.azimuthal < 100 and scores.conic < 100
-  }
-
-  claim if result is some(scores)
-      and are_usual
-      and azimuthal <= 3.01 * cylindrical
-      and conic <= 3.01 * cylindrical {
-    scores.cylindrical >= 33
-  }
-
-  claim if result is some(scores) and are_usual and is_clearly_less(conic, cylindrical) {
-    scores.conic < 100 and (scores.azimuthal == 100 or scores.cylindrical == 100)
+  claim if are_usual(azimuthal, conic, cylindrical) {
+    result is some(scores) and follows_fits(scores, azimuthal, conic, cylindrical)
   }
 
   claim if result is some(scores) {
@@ -155,9 +137,9 @@ pub fn best_aspect(extent: Extent, ruled_out: RuledOut = RuledOut {}) -> Aspect 
 }
 
 fn percentage(fit: F64, best: F64) -> Score {
-  claim if is_usual(best) and best >= 1e-3 and fit == best { result == 100 }
-  claim if is_usual(best) and best >= 1e-3 and is_clearly_less(fit, best) { result < 100 }
-  claim if is_usual(best) and best >= 1e-3 and best <= 3.01 * fit { result >= 33 }
+  claim if can_be_best(best) and fit == best { result == 100 }
+  claim if can_be_best(best) and is_clearly_less(fit, best) { result < 100 }
+  claim if can_be_best(best) and is_at_least_a_third(fit, best) { result >= 33 }
   claim if fit == 0.0 { result == 0 }
 
   if fit == 0.0 { return 0 }
