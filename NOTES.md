@@ -28,7 +28,7 @@ Reading the input:
 Refusals and notes:
 - Only the first problem is reported, and a refused input gets no note.
 - A point, a line, a feature with no geometry and an input with no polygons are refused.
-- A polygon is refused if it has no area, as when it's under about a tenth of a millimeter wide on average, or if one of its holes has fewer than three distinct points.
+- A polygon has no area if it's under about a tenth of a millimeter wide on average. It's also refused if one of its holes has fewer than three distinct points.
 - A place is tangled if the ring winds around it backward or more than once, or if the holes do, or if it's in a hole but not in the ring. Areas are measured on the globe, and the limit is about 2.5% of the rest. But a hole whose middle is beyond its ring's longitudes or latitudes is refused however small it is.
 - There's at most one note, about the shortened edge that spans the most as it was taken, or the first of those within a billionth of a degree of each other. Holes' edges and closing edges count. It gives the longitudes as they were read, so 350 stays 350.
 
@@ -40,8 +40,7 @@ What a ring encloses:
 - A run along a meridian is no edge, for the reach or for a range, where a ring or a hole goes to a pole and back to take it in, as a box around a polar cap does, or where the two sides of a box around the world meet. So a hole can take the pole out of a cap, whether that hole is written as a box or goes around the pole.
 
 Measuring:
-- Overlapping polygons aren't merged, so an overlap counts once for each, toward the centroid and in the share that's left out. `--min-area` judges polygons that touch or overlap one by one.
-- A hole that shares an edge with its ring counts toward the centroid, but the bounds and the reach are the whole ring's. The shared edge counts toward a range, which can then be wider than that of what the hole leaves.
+- The latitudes are those that the outer rings' corners span, plus any pole that's inside the region, and the edge of any hole that takes a pole out. Corners on a run to a pole that's no edge don't count.
 - A hole's edge counts toward a range. But where a hole strays outside its ring and is let through, it doesn't stretch the latitudes, the reach or a range.
 - The reach in a direction is how far the region extends that way on an azimuthal equidistant map about the centroid. It's measured at the corners, at least every half degree along each edge, and all along an edge that's more than 120° away. So it's at most half a kilometer short before it's rounded.
 - Holes only count toward the reach if the centroid's antipode is in one, and then their ring doesn't. If the region covers that antipode, or comes within a millimeter of it, every reach is half the globe.
@@ -51,6 +50,7 @@ Choosing:
 - A region is round until its reach is 1.6 times half its span of latitude, or 1.6 times its larger reach east or west.
 - A region is polar if it touches a pole or spans 359° of longitude, and its middle latitude is 15° or more from the equator. Its conic then scores 0. So does its cylindrical family, unless it has latitudes on both sides of the equator. Touching the equator isn't enough.
 - A transverse cylinder is only considered if the whole region is within 90° of longitude of its centroid. No oblique cone or cylinder is offered.
+- A region that's stretched east to west, and lies on both sides of the equator, scores at least 33 for a cylinder, unless the normal one is ruled out.
 - Scores are rounded down, and one that's rounded down to 0 counts as 0 in a comparison.
 
 The maps:
