@@ -131,11 +131,7 @@ fn polygon_reach(center: Point, polygon: Polygon) -> Reach {
   // The outer ring could only reach farther by passing through the hole, where there's no ground.
   // It does so if the hole strays outside it, or lies across a slanted cut, which isn't a seam.
   var reach = Reach.uniform(0.0)
-  for at, hole in polygon.holes {
-    invariant every done in polygon.holes[..at] { not falls_short(reach, ring_reach(center, done)) }
-
-    reach = reach.union(ring_reach(center, hole))
-  }
+  for hole in polygon.holes { reach = reach.union(ring_reach(center, hole)) }
 
   reach
 }

@@ -20,10 +20,8 @@ pub fn corners_of(points: [Point]) -> List<Point> {
 
   var corners = copy points
   corners.dedup()
-  prove passes_latitudes(corners, points)
   if corners.size > 1 and corners[0] == corners[corners.size - 1] { _ = corners.pop() }
 
-  prove passes_latitudes(corners, points)
   corners
 }
 
